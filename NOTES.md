@@ -1,0 +1,19 @@
+# Notes
+
+## Open questions
+- **Should uncertainties add in the worst case, or as a root sum of squares?** The spec leaves it to
+  the builder. They add in the worst case, because a leak is to be flagged only when uncertainty
+  can't explain the loss. The price is that a small leak takes longer to show.
+- **Is a delivery or sale at the very time of a dip before it or after it?** It counts as before,
+  which suits a shift's sales total that is stamped with the time of the closing dip.
+- **Should the strapping table have an uncertainty of its own?** The spec names only the dipstick,
+  the thermometer and the meters, so the curve and the expansion coefficient are taken as exact.
+
+## Rules that must always hold
+1. A deeper dip never gives less fuel.
+2. A dip at a depth that's in the table gives exactly the table's volume.
+3. A dip outside the table is refused, and every dip inside it is accepted.
+4. A leak is flagged when the loss exceeds the combined uncertainty, and only then.
+5. A tank that lost nothing raises no alarm, however cold the night, as long as the instruments are
+   as good as I said they are.
+6. Every delivery and sale between the first dip and the last is counted once, in its own period.
