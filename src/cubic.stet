@@ -10,22 +10,31 @@ pub data Cubic { width: Width, rise: Rise, start_handle: Rise, end_handle: Rise 
 
 // Returns the height at x, rounded down. That's the only rounding, so it can't make the curve dip.
 pub fn Cubic.height_at(self, x: Int) -> Rise {
-  require 0 <= x <= @width
+  proved require 0 <= x <= @width
 
+  claim never panics
   claim result == scaled_height(self, x) / (@width * @width * @width)
   claim result <= @rise
   claim if x == 0 { result == 0 }
   claim if x == @width { result == @rise }
 
+  Int(@scaled_height_at(x) / (i128(@width) * @width * @width))
+}
+
+fn Cubic.scaled_height_at(self, x: Int) -> i128 {
+  proved require 0 <= x <= @width
+
+  claim never panics
+  claim result == scaled_height(self, x)
+  claim 0 <= result <= @rise * (@width * @width * @width)
+
   proof never_falls(self, 0, x)
   proof never_falls(self, x, @width)
   done = i128(x)
   left = i128(@width - x)
-  width = i128(@width)
-  scaled = 3 * @start_handle * done * left * left
+  3 * @start_handle * done * left * left
     + 3 * (@rise - @end_handle) * done * done * left
     + @rise * done * done * done
-  Int(scaled / (width * width * width))
 }
 
 pub proof fn further_is_never_lower(cubic: Cubic, x: Int, y: Int) {

@@ -1,0 +1,8 @@
+// The quantities that a user gives. They're exact decimals, so no result depends on how floats
+// round. Their ranges reach well past any real tank, and keep the arithmetic within 128 bits.
+
+pub type Millimeters = Decimal(3)
+pub type Liters = Decimal(3)
+
+pub type Depth = Millimeters where 0 <= it <= 100_000, "must be from 0 to 100000"
+pub type Volume = Liters where 0 <= it <= 1_000_000_000, "must be from 0 to 1000000000"
