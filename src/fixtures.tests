@@ -1,5 +1,7 @@
 // Tanks that the tests of several modules use.
+import ./correction { Correction }
 import ./curve { Curve, Entry }
+import ./tank { Tank, Tolerances }
 import ./units { Liters, Millimeters }
 
 // Takes whole millimeters and liters.
@@ -7,4 +9,15 @@ pub fn curve_through(points: [(Int, Int)]) -> Curve {
   Curve.new(points.map(((depth, volume)) => {
     Entry { depth: Millimeters(depth), volume: Liters(volume) }
   }))
+}
+
+pub const perfect = Tolerances { dipstick: 0, thermometer: 0, delivery_meter: 0, sales_meter: 0 }
+
+// Holds 10 liters for each millimeter, and its fuel expands by 0.1% for each degree.
+pub fn upright_tank(tolerances: Tolerances) -> Tank {
+  Tank {
+    curve: curve_through([(0, 0), (3000, 30_000)]),
+    correction: Correction { expansion: 0.001, reference: 15 },
+    tolerances,
+  }
 }

@@ -14,3 +14,10 @@ pub type PerDegree = Decimal(7)
 pub type Temperature = Degrees where -100 <= it <= 200, "must be from -100 to 200"
 pub type ReferenceTemperature = Degrees where 0 <= it <= 50, "must be from 0 to 50"
 pub type Expansion = PerDegree where 0 <= it <= 0.004, "must be from 0 to 0.004"
+
+pub type Percent = Decimal(3)
+
+// A tolerance is the furthest that a reading can be from the truth, either way.
+pub type DipstickTolerance = Depth
+pub type ThermometerTolerance = Degrees where 0 <= it <= 20, "must be from 0 to 20"
+pub type MeterTolerance = Percent where 0 <= it <= 100, "must be from 0 to 100"

@@ -1,0 +1,173 @@
+// Turns one reading into an amount of fuel, with the uncertainty that its instruments leave.
+import ./correction { Correction, Picoliters, PossibleTemperature, PossibleVolume }
+import ./curve { Curve }
+import ./units {
+  Depth, DipstickTolerance, Liters, MeterTolerance, Temperature, ThermometerTolerance, Volume,
+}
+
+pub data Dip { time: Moment, depth: Depth, temperature: Temperature }
+
+// A delivery or a sale, as its meter read it.
+pub data Movement { time: Moment, volume: Volume, temperature: Temperature }
+
+pub data Tolerances {
+  dipstick: DipstickTolerance,
+  thermometer: ThermometerTolerance,
+  delivery_meter: MeterTolerance,
+  sales_meter: MeterTolerance,
+}
+
+pub data Tank { curve: Curve, correction: Correction, tolerances: Tolerances }
+
+// An amount of fuel at the reference temperature, give or take its uncertainty.
+pub data Estimate { amount: Picoliters, uncertainty: Picoliters }
+
+pub spec fn Estimate.allows(self, truth: Int) -> Bool {
+  @amount - @uncertainty <= truth <= @amount + @uncertainty
+}
+
+pub fn Tank.stock(self, dip: Dip) -> Estimate {
+  proved require @curve.covers(dip.depth)
+
+  claim never panics
+  claim result.amount == @correction.apply(@curve.volume_at(dip.depth), dip.temperature)
+
+  // The table says nothing beyond its ends, so the dipstick's error stops there.
+  shallowest = max(dip.depth - @tolerances.dipstick, @curve.shallowest())
+  deepest = min(dip.depth + @tolerances.dipstick, @curve.deepest())
+  @estimate(
+    @curve.volume_at(shallowest),
+    @curve.volume_at(dip.depth),
+    @curve.volume_at(deepest),
+    dip.temperature,
+  )
+}
+
+pub fn Tank.metered(self, movement: Movement, meter: MeterTolerance) -> Estimate {
+  claim never panics
+  claim result.amount == @correction.apply(movement.volume, movement.temperature)
+
+  volume = movement.volume
+  error = Liters.units((volume.units * meter.units).ceil_div(100_000))
+  @estimate(volume - error, volume, volume + error, movement.temperature)
+}
+
+// The uncertainty reaches the further of the two worst cases: the least volume at the warmest that
+// it could have been, and the most at the coldest.
+fn Tank.estimate(
+  self,
+  least: PossibleVolume,
+  reading: PossibleVolume,
+  most: PossibleVolume,
+  temperature: Temperature,
+) -> Estimate {
+  amount = @correction.apply(reading, temperature)
+  low = @correction.apply(least, temperature + @tolerances.thermometer)
+  high = @correction.apply(most, temperature - @tolerances.thermometer)
+  Estimate { amount, uncertainty: max(amount - low, high - amount) }
+}
+
+// What perfect instruments would have read. Only claims use these.
+pub data TrueDip { depth: Depth, temperature: PossibleTemperature }
+pub data TrueMovement { volume: PossibleVolume, temperature: PossibleTemperature }
+
+pub spec fn Tank.could_dip(self, dip: Dip, truth: TrueDip) -> Bool {
+  @curve.covers(dip.depth)
+    and @curve.covers(truth.depth)
+    and (truth.depth.units - dip.depth.units).abs() <= @tolerances.dipstick.units
+    and (truth.temperature.units - dip.temperature.units).abs() <= @tolerances.thermometer.units
+}
+
+pub spec fn Tank.could_meter(
+  self,
+  movement: Movement,
+  meter: MeterTolerance,
+  truth: TrueMovement,
+) -> Bool {
+  (truth.volume.units - movement.volume.units).abs() * 100_000
+      <= movement.volume.units * meter.units
+    and (truth.temperature.units - movement.temperature.units).abs()
+      <= @tolerances.thermometer.units
+}
+
+pub proof fn stock_allows_the_truth(tank: Tank, dip: Dip, truth: TrueDip) {
+  require tank.could_dip(dip, truth)
+
+  claim tank.stock(dip)
+    .allows(tank.correction.apply(tank.curve.volume_at(truth.depth), truth.temperature))
+
+  shallowest = max(dip.depth - tank.tolerances.dipstick, tank.curve.shallowest())
+  deepest = min(dip.depth + tank.tolerances.dipstick, tank.curve.deepest())
+  curve.deeper_is_never_less(tank.curve, shallowest, truth.depth)
+  curve.deeper_is_never_less(tank.curve, truth.depth, deepest)
+  estimate_allows_the_truth(
+    tank,
+    tank.curve.volume_at(shallowest),
+    tank.curve.volume_at(dip.depth),
+    tank.curve.volume_at(deepest),
+    dip.temperature,
+    TrueMovement { volume: tank.curve.volume_at(truth.depth), temperature: truth.temperature },
+  )
+}
+
+pub proof fn metered_allows_the_truth(
+  tank: Tank,
+  movement: Movement,
+  meter: MeterTolerance,
+  truth: TrueMovement,
+) {
+  require tank.could_meter(movement, meter, truth)
+
+  claim tank.metered(movement, meter).allows(tank.correction.apply(truth.volume, truth.temperature))
+
+  volume = movement.volume
+  error = Liters.units((volume.units * meter.units).ceil_div(100_000))
+  estimate_allows_the_truth(
+    tank,
+    volume - error,
+    volume,
+    volume + error,
+    movement.temperature,
+    truth,
+  )
+}
+
+proof fn estimate_allows_the_truth(
+  tank: Tank,
+  least: PossibleVolume,
+  reading: PossibleVolume,
+  most: PossibleVolume,
+  temperature: Temperature,
+  truth: TrueMovement,
+) {
+  require least <= truth.volume <= most
+  require (truth.temperature.units - temperature.units).abs() <= tank.tolerances.thermometer.units
+
+  claim tank.estimate(least, reading, most, temperature)
+    .allows(tank.correction.apply(truth.volume, truth.temperature))
+
+  warmest = temperature + tank.tolerances.thermometer
+  coldest = temperature - tank.tolerances.thermometer
+  correction.more_or_colder_is_never_less(
+    tank.correction, least, warmest, truth.volume, truth.temperature,
+  )
+  correction.more_or_colder_is_never_less(
+    tank.correction, truth.volume, truth.temperature, most, coldest,
+  )
+}
+
+pub proof fn deeper_dip_is_never_less_fuel(tank: Tank, shallow: Dip, deep: Dip) {
+  require tank.curve.covers(shallow.depth) and tank.curve.covers(deep.depth)
+  require shallow.depth <= deep.depth and shallow.temperature == deep.temperature
+
+  claim tank.stock(shallow).amount <= tank.stock(deep).amount
+
+  curve.deeper_is_never_less(tank.curve, shallow.depth, deep.depth)
+  correction.more_or_colder_is_never_less(
+    tank.correction,
+    tank.curve.volume_at(shallow.depth),
+    shallow.temperature,
+    tank.curve.volume_at(deep.depth),
+    deep.temperature,
+  )
+}
