@@ -1,8 +1,8 @@
-// Tanks that the tests of several modules use.
+// Tanks and readings that the tests of several modules use.
 import ./correction { Correction }
 import ./curve { Curve, Entry }
-import ./tank { Tank, Tolerances }
-import ./units { Liters, Millimeters }
+import ./tank { Dip, Movement, Tank, Tolerances }
+import ./units { Depth, Liters, Millimeters, Temperature, Volume }
 
 // Takes whole millimeters and liters.
 pub fn curve_through(points: [(Int, Int)]) -> Curve {
@@ -20,4 +20,12 @@ pub fn upright_tank(tolerances: Tolerances) -> Tank {
     correction: Correction { expansion: 0.001, reference: 15 },
     tolerances,
   }
+}
+
+pub fn dip(depth: Depth, temperature: Temperature) -> Dip {
+  Dip { time: Moment.epoch(), depth, temperature }
+}
+
+pub fn movement(volume: Volume, temperature: Temperature) -> Movement {
+  Movement { time: Moment.epoch(), volume, temperature }
 }

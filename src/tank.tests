@@ -1,18 +1,10 @@
-import ./fixtures { curve_through, perfect, upright_tank }
+import ./fixtures { curve_through, dip, movement, perfect, upright_tank }
 
 fn give_or_take(amount: Liters, uncertainty: Liters) -> Estimate {
   Estimate {
     amount: i128(amount.units) * 1_000_000_000,
     uncertainty: i128(uncertainty.units) * 1_000_000_000,
   }
-}
-
-fn dip(depth: Depth, temperature: Temperature) -> Dip {
-  Dip { time: Moment.epoch(), depth, temperature }
-}
-
-fn movement(volume: Volume, temperature: Temperature) -> Movement {
-  Movement { time: Moment.epoch(), volume, temperature }
 }
 
 test "perfect instruments leave no uncertainty" {

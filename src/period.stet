@@ -1,0 +1,85 @@
+// Balances the fuel between two dips, and gives the verdict.
+import ./correction { picoliters_per_liter }
+import ./tank { Dip, Estimate, Movement, Tank }
+import ./units { MeterTolerance }
+
+pub type RoundedLiters = Decimal(1)
+const picoliters_per_tenth = picoliters_per_liter / 10
+
+// An estimate as it's printed. The verdict goes by these, so that a reader can check it by eye.
+pub data Figure { liters: RoundedLiters, uncertainty: RoundedLiters }
+
+pub spec fn Figure.allows(self, picoliters: Int) -> Bool {
+  (picoliters - @liters.units * picoliters_per_tenth).abs()
+    <= @uncertainty.units * picoliters_per_tenth
+}
+
+// The uncertainty grows to cover the rounding, so that rounding can't raise an alarm.
+fn rounded(estimate: Estimate) -> Figure {
+  claim (result.liters.units * picoliters_per_tenth - estimate.amount).abs()
+    <= picoliters_per_tenth / 2
+  claim if estimate.uncertainty >= 0 {
+    result.allows(estimate.amount - estimate.uncertainty)
+      and result.allows(estimate.amount + estimate.uncertainty)
+  }
+
+  tenths = (estimate.amount + picoliters_per_tenth / 2).floor_div(picoliters_per_tenth)
+  uncertainty = estimate.uncertainty + (tenths * picoliters_per_tenth - estimate.amount).abs()
+  Figure {
+    liters: RoundedLiters.units(Int(tenths)),
+    uncertainty: RoundedLiters.units(Int(-(-uncertainty).floor_div(picoliters_per_tenth))),
+  }
+}
+
+// A meter that reads high does so all day, so its errors add up and don't cancel.
+fn total(tank: Tank, movements: [Movement], meter: MeterTolerance) -> Estimate {
+  Estimate {
+    amount: movements.sum(movement => tank.metered(movement, meter).amount),
+    uncertainty: movements.sum(movement => tank.metered(movement, meter).uncertainty),
+  }
+}
+
+pub type Verdict = ok | leak | gain
+
+pub data Period {
+  from: Moment,
+  to: Moment,
+  opening: Figure,
+  delivered: Figure,
+  sold: Figure,
+  closing: Figure,
+}
+
+pub fn Period.new(
+  tank: Tank,
+  opening: Dip,
+  deliveries: [Movement],
+  sales: [Movement],
+  closing: Dip,
+) -> Period {
+  proved require tank.curve.covers(opening.depth) and tank.curve.covers(closing.depth)
+
+  Period {
+    from: opening.time,
+    to: closing.time,
+    opening: rounded(tank.stock(opening)),
+    delivered: rounded(total(tank, deliveries, tank.tolerances.delivery_meter)),
+    sold: rounded(total(tank, sales, tank.tolerances.sales_meter)),
+    closing: rounded(tank.stock(closing)),
+  }
+}
+
+pub fn Period.loss(self) -> RoundedLiters {
+  @opening.liters + @delivered.liters - @sold.liters - @closing.liters
+}
+
+pub fn Period.uncertainty(self) -> RoundedLiters {
+  @opening.uncertainty + @delivered.uncertainty + @sold.uncertainty + @closing.uncertainty
+}
+
+pub fn Period.verdict(self) -> Verdict {
+  claim (result == :leak) == (@loss() > @uncertainty())
+
+  if @loss() > @uncertainty() { return :leak }
+  if -@loss() > @uncertainty() { :gain } else { :ok }
+}
