@@ -1,6 +1,8 @@
 // Balances the fuel between two dips, and gives the verdict.
+part true_loss
+
 import ./correction { picoliters_per_liter }
-import ./tank { Dip, Estimate, Movement, Tank }
+import ./tank { Dip, Estimate, Movement, Tank, TrueDip, TrueMovement, is_within }
 import ./units { MeterTolerance }
 
 pub type RoundedLiters = Decimal(1)
@@ -10,14 +12,20 @@ const picoliters_per_tenth = picoliters_per_liter / 10
 pub data Figure { liters: RoundedLiters, uncertainty: RoundedLiters }
 
 pub spec fn Figure.allows(self, picoliters: Int) -> Bool {
-  (picoliters - @liters.units * picoliters_per_tenth).abs()
-    <= @uncertainty.units * picoliters_per_tenth
+  is_within(
+    picoliters,
+    @liters.units * picoliters_per_tenth,
+    @uncertainty.units * picoliters_per_tenth,
+  )
 }
 
 // The uncertainty grows to cover the rounding, so that rounding can't raise an alarm.
 fn rounded(estimate: Estimate) -> Figure {
-  claim (result.liters.units * picoliters_per_tenth - estimate.amount).abs()
-    <= picoliters_per_tenth / 2
+  claim is_within(
+    result.liters.units * picoliters_per_tenth,
+    estimate.amount,
+    picoliters_per_tenth / 2,
+  )
   claim if estimate.uncertainty >= 0 {
     result.allows(estimate.amount - estimate.uncertainty)
       and result.allows(estimate.amount + estimate.uncertainty)

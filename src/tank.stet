@@ -22,8 +22,10 @@ pub data Tank { curve: Curve, correction: Correction, tolerances: Tolerances }
 // An amount of fuel at the reference temperature, give or take its uncertainty.
 pub data Estimate { amount: Picoliters, uncertainty: Picoliters }
 
-pub spec fn Estimate.allows(self, truth: Int) -> Bool {
-  @amount - @uncertainty <= truth <= @amount + @uncertainty
+pub spec fn Estimate.allows(self, truth: Int) -> Bool { is_within(truth, @amount, @uncertainty) }
+
+pub spec fn is_within(value: Int, center: Int, margin: Int) -> Bool {
+  center - margin <= value <= center + margin
 }
 
 pub fn Tank.stock(self, dip: Dip) -> Estimate {
@@ -90,40 +92,39 @@ pub spec fn Tank.could_meter(
       <= @tolerances.thermometer.units
 }
 
-pub proof fn stock_allows_the_truth(tank: Tank, dip: Dip, truth: TrueDip) {
-  require tank.could_dip(dip, truth)
+pub proof fn Tank.stock_allows_the_truth(self, dip: Dip, truth: TrueDip) {
+  require @could_dip(dip, truth)
 
-  claim tank.stock(dip)
-    .allows(tank.correction.apply(tank.curve.volume_at(truth.depth), truth.temperature))
+  claim @stock(dip).allows(@correction.apply(@curve.volume_at(truth.depth), truth.temperature))
 
-  shallowest = max(dip.depth - tank.tolerances.dipstick, tank.curve.shallowest())
-  deepest = min(dip.depth + tank.tolerances.dipstick, tank.curve.deepest())
-  curve.deeper_is_never_less(tank.curve, shallowest, truth.depth)
-  curve.deeper_is_never_less(tank.curve, truth.depth, deepest)
+  shallowest = max(dip.depth - @tolerances.dipstick, @curve.shallowest())
+  deepest = min(dip.depth + @tolerances.dipstick, @curve.deepest())
+  curve.deeper_is_never_less(@curve, shallowest, truth.depth)
+  curve.deeper_is_never_less(@curve, truth.depth, deepest)
   estimate_allows_the_truth(
-    tank,
-    tank.curve.volume_at(shallowest),
-    tank.curve.volume_at(dip.depth),
-    tank.curve.volume_at(deepest),
+    self,
+    @curve.volume_at(shallowest),
+    @curve.volume_at(dip.depth),
+    @curve.volume_at(deepest),
     dip.temperature,
-    TrueMovement { volume: tank.curve.volume_at(truth.depth), temperature: truth.temperature },
+    TrueMovement { volume: @curve.volume_at(truth.depth), temperature: truth.temperature },
   )
 }
 
-pub proof fn metered_allows_the_truth(
-  tank: Tank,
+pub proof fn Tank.metered_allows_the_truth(
+  self,
   movement: Movement,
   meter: MeterTolerance,
   truth: TrueMovement,
 ) {
-  require tank.could_meter(movement, meter, truth)
+  require @could_meter(movement, meter, truth)
 
-  claim tank.metered(movement, meter).allows(tank.correction.apply(truth.volume, truth.temperature))
+  claim @metered(movement, meter).allows(@correction.apply(truth.volume, truth.temperature))
 
   volume = movement.volume
   error = Liters.units((volume.units * meter.units).ceil_div(100_000))
   estimate_allows_the_truth(
-    tank,
+    self,
     volume - error,
     volume,
     volume + error,

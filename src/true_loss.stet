@@ -1,0 +1,80 @@
+// What a verdict says about the fuel that was really lost. Nothing here runs.
+part of period
+
+// What perfect instruments would have read over a period.
+pub data Truth {
+  opening: TrueDip,
+  deliveries: List<TrueMovement>,
+  sales: List<TrueMovement>,
+  closing: TrueDip,
+}
+
+pub spec fn true_stock(tank: Tank, dip: TrueDip) -> Int {
+  tank.correction.apply(tank.curve.volume_at(dip.depth), dip.temperature)
+}
+
+pub spec fn true_total(tank: Tank, movements: [TrueMovement]) -> Int {
+  movements.sum(movement => tank.correction.apply(movement.volume, movement.temperature))
+}
+
+pub spec fn could_meter_all(
+  tank: Tank,
+  readings: [Movement],
+  meter: MeterTolerance,
+  truths: [TrueMovement],
+) -> Bool {
+  readings.size == truths.size
+    and every i in 0..readings.size { tank.could_meter(readings[i], meter, truths[i]) }
+}
+
+// If every reading is within its instrument's tolerance, a tank that lost nothing is never flagged,
+// whatever the temperatures. One that lost more than twice the uncertainty always is.
+pub proof fn verdict_is_sound(
+  tank: Tank,
+  opening: Dip,
+  deliveries: [Movement],
+  sales: [Movement],
+  closing: Dip,
+  truth: Truth,
+) {
+  require tank.could_dip(opening, truth.opening) and tank.could_dip(closing, truth.closing)
+  require could_meter_all(tank, deliveries, tank.tolerances.delivery_meter, truth.deliveries)
+  require could_meter_all(tank, sales, tank.tolerances.sales_meter, truth.sales)
+
+  spec lost = true_stock(tank, truth.opening)
+    + true_total(tank, truth.deliveries)
+    - true_total(tank, truth.sales)
+    - true_stock(tank, truth.closing)
+  claim if Period.new(tank, opening, deliveries, sales, closing) returns period {
+    uncertainty = period.uncertainty().units * picoliters_per_tenth
+    is_within(lost, period.loss().units * picoliters_per_tenth, uncertainty)
+      and (if lost <= 0 { period.verdict() != :leak })
+      and (if lost > 2 * uncertainty { period.verdict() == :leak })
+  }
+
+  tank.stock_allows_the_truth(opening, truth.opening)
+  tank.stock_allows_the_truth(closing, truth.closing)
+  total_allows_the_truth(tank, deliveries, tank.tolerances.delivery_meter, truth.deliveries)
+  total_allows_the_truth(tank, sales, tank.tolerances.sales_meter, truth.sales)
+}
+
+proof fn total_allows_the_truth(
+  tank: Tank,
+  readings: [Movement],
+  meter: MeterTolerance,
+  truths: [TrueMovement],
+) {
+  require could_meter_all(tank, readings, meter, truths)
+
+  claim is_within(
+    true_total(tank, truths),
+    readings.sum(reading => tank.metered(reading, meter).amount),
+    readings.sum(reading => tank.metered(reading, meter).uncertainty),
+  )
+
+  if readings.size > 0 {
+    last = readings.size - 1
+    total_allows_the_truth(tank, readings[..last], meter, truths[..last])
+    tank.metered_allows_the_truth(readings[last], meter, truths[last])
+  }
+}
