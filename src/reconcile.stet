@@ -1,0 +1,91 @@
+// Splits a tank's history into periods, one from each dip to the next.
+import ./curve { Curve }
+import ./period { Period }
+import ./tank { Dip, Movement, Tank }
+
+// An index names the dip that's refused.
+pub type DipProblem = too_few | outside_table(index: Int) | not_later(index: Int)
+
+pub spec fn is_in_order(dips: [Dip]) -> Bool {
+  every later in 0..dips.size {
+    every earlier in 0..later { dips[earlier].time < dips[later].time }
+  }
+}
+
+pub spec fn is_inside_table(curve: Curve, dips: [Dip]) -> Bool {
+  every dip in dips {
+    curve.entries[0].depth <= dip.depth <= curve.entries[curve.entries.size - 1].depth
+  }
+}
+
+pub spec fn between(opening: Dip, closing: Dip, movements: [Movement]) -> [Movement] {
+  movements.filter(movement => opening.time < movement.time <= closing.time)
+}
+
+pub fn periods(tank: Tank, dips: [Dip], deliveries: [Movement], sales: [Movement]) -> List<Period> {
+  claim succeeds == (dips.size >= 2 and is_in_order(dips) and is_inside_table(tank.curve, dips))
+  claim if succeeds {
+    result.size == dips.size - 1 and every i in 0..result.size {
+      result[i] == Period(
+        tank,
+        dips[i],
+        between(dips[i], dips[i + 1], deliveries),
+        between(dips[i], dips[i + 1], sales),
+        dips[i + 1],
+      )
+    }
+  }
+
+  check_dips(tank.curve, dips)
+  delivered = by_period(dips, deliveries)
+  sold = by_period(dips, sales)
+  List.filled_by(dips.size - 1, i => Period(tank, dips[i], delivered[i], sold[i], dips[i + 1]))
+}
+
+// Dips that are out of order aren't sorted, since a mistyped date would then look like a leak.
+fn check_dips(curve: Curve, dips: [Dip]) {
+  claim succeeds == (dips.size >= 2 and is_in_order(dips) and is_inside_table(curve, dips))
+
+  for index, dip in dips {
+    invariant is_in_order(dips[..index]) and is_inside_table(curve, dips[..index])
+
+    if not curve.covers(dip.depth) { fail DipProblem.outside_table(index) }
+    if index > 0 and dip.time <= dips[index - 1].time { fail DipProblem.not_later(index) }
+  }
+
+  if dips.size < 2 { fail DipProblem.too_few }
+}
+
+fn by_period(dips: [Dip], movements: [Movement]) -> List<List<Movement>> {
+  proved require dips.size >= 2 and is_in_order(dips)
+
+  claim result.size == dips.size - 1
+  claim every i in 0..result.size { result[i] == between(dips[i], dips[i + 1], movements) }
+
+  var groups = List.filled(dips.size - 1, List<Movement>())
+  for at, movement in movements {
+    invariant groups.size == dips.size - 1
+    invariant every i in 0..groups.size {
+      groups[i] == between(dips[i], dips[i + 1], movements[..at])
+    }
+
+    if period_index(dips, movement.time) is some(index) { groups[index].push(movement) }
+  }
+
+  groups
+}
+
+// Returns the one period that has this time. A period has its closing dip's time, and not its
+// opening dip's.
+fn period_index(dips: [Dip], time: Moment) -> Int? {
+  proved require dips.size >= 2 and is_in_order(dips)
+
+  claim (result is not none) == (dips[0].time < time <= dips[dips.size - 1].time)
+  claim if result is some(index) { 0 <= index < dips.size - 1 }
+  claim every i in 0..dips.size - 1 {
+    (result == some(i)) == (dips[i].time < time <= dips[i + 1].time)
+  }
+
+  earlier_dips = dips.partition_point(dip => dip.time < time)
+  if 0 < earlier_dips < dips.size { earlier_dips - 1 } else { none }
+}
