@@ -1,0 +1,20 @@
+// A time as the depot's clock showed it. Only the order of times matters, so there are no zones.
+import time
+
+pub data ClockTime { moment: Moment }
+
+pub ClockTime is Shown, FromText {
+  misfit = "must be a date and time such as 2027-01-05 06:30"
+
+  fn text(self) -> Text {
+    clock = time.time_of_day(@moment)
+    if clock.second > 0 or clock.ms > 0 { return "{time.date(@moment)} {clock}" }
+    "{time.date(@moment)} {clock.hour.zero_pad(2)}:{clock.minute.zero_pad(2)}"
+  }
+
+  fn read(text: Str) -> ClockTime? {
+    (date, clock) = text.cut(if text.has('T') { 'T' } else { ' ' })
+    time_of_day = try time.TimeOfDay.parse(try clock)
+    ClockTime { moment: (try time.Date.parse(date)).at(time_of_day) }
+  }
+}

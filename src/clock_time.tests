@@ -1,0 +1,14 @@
+fn reprinted(text: Str) -> Text? { ClockTime.read(text).map(clock_time => "{clock_time}") }
+
+test "a time has a space or a T, and its seconds are only shown if it has some" {
+  expect reprinted("2027-01-05 06:30") == "2027-01-05 06:30"
+  expect reprinted("2027-01-05T06:30:00") == "2027-01-05 06:30"
+  expect reprinted("2027-01-05 06:30:09") == "2027-01-05 06:30:09"
+  expect reprinted("9999-12-31 23:59:00.250") == "9999-12-31 23:59:00.250"
+}
+
+test "a time that's partial, impossible or in a zone is refused" {
+  text =
+    each("", "2027-01-05", "06:30", "2027-02-30 06:30", "2027-01-05 24:00", "2027-01-05T06:30Z")
+  expect ClockTime.read(text) is none
+}

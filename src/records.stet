@@ -1,0 +1,79 @@
+// Reads the CSV files. A file with one bad row is refused whole, since a sale that was skipped
+// would look like a leak.
+import csv
+import ./clock_time { ClockTime }
+import ./curve { Curve, Entry }
+import ./tank { Dip, Movement }
+import ./units { Depth, Temperature, Volume }
+
+// What's wrong with a file. The message ends with the line, if one line is at fault.
+pub data Refusal { message: Text }
+
+pub Refusal is Shown {
+  fn text(self) -> Text { @message }
+}
+
+// Each row has the number of the line that it starts on.
+pub data Numbered<T> { rows: List<T>, lines: List<Int> }
+
+pub fn Numbered.refusal(self, index: Int, message: Str) -> Refusal {
+  Refusal { message: "{message}, on line {@lines[index]}" }
+}
+
+data TableRow { depth_mm: Depth, liters: Volume }
+data DipRow { time: ClockTime, depth_mm: Depth, temperature_c: Temperature }
+data MovementRow { time: ClockTime, liters: Volume, temperature_c: Temperature }
+
+TableRow is csv.Csv
+DipRow is csv.Csv
+MovementRow is csv.Csv
+
+pub fn read_table(text: Str) -> Curve {
+  found = read_rows<TableRow>(text)
+  entries = found.rows.map(row => Entry { depth: row.depth_mm, volume: row.liters })
+  Curve(entries) catch problem {
+    fail match problem {
+      :too_short => Refusal { message: "a strapping table needs at least two entries" }
+      :not_deeper(index) => found.refusal(index, "each entry must be deeper than the one before")
+      :less_volume(index) => found.refusal(index, "a deeper entry can't hold less fuel")
+    }
+  }
+}
+
+pub fn read_dips(text: Str) -> Numbered<Dip> {
+  found = read_rows<DipRow>(text)
+  rows = found.rows.map(row => {
+    Dip { time: row.time.moment, depth: row.depth_mm, temperature: row.temperature_c }
+  })
+
+  Numbered { rows, lines: found.lines }
+}
+
+pub fn read_movements(text: Str) -> List<Movement> {
+  read_rows<MovementRow>(text).rows.map(row => {
+    Movement { time: row.time.moment, volume: row.liters, temperature: row.temperature_c }
+  })
+}
+
+fn read_rows<T: csv.Csv + Owned>(text: Str) -> Numbered<T> {
+  decode_rows<T>(text) catch e { fail Refusal { message: "{e}" } }
+}
+
+fn decode_rows<T: csv.Csv + Owned>(text: Str) -> Numbered<T> {
+  var reader = csv.named_reader(text, ',')
+  reader.rename_columns(name => name.trim().lower_ascii())
+
+  // Decoding only checks the header if there are rows, and an empty export isn't "no sales".
+  columns = csv.column_names<T>()
+  if not columns.all(column => reader.names.has(column)) {
+    fail Refusal { message: "the first line must name the columns {columns.join(",")}" }
+  }
+
+  var rows = List<T>(), lines = List<Int>()
+  while reader.next() {
+    rows.push(reader.decode<T>(csv.RecordOptions { trim_cells: true }))
+    lines.push(reader.line)
+  }
+
+  Numbered { rows, lines }
+}

@@ -1,0 +1,63 @@
+const table_header = "depth_mm,liters\n"
+const dips_header = "time,depth_mm,temperature_c\n"
+const movements_header = "time,liters,temperature_c\n"
+
+fn refusal_of<T>(read: fn() -> T fails Refusal) -> Text {
+  _ = read() catch refusal { return refusal.message }
+  "nothing was refused"
+}
+
+test "a table is read exactly" {
+  expect read_table("{table_header}0,0\n12.5,100.125\n").entries
+    == [Entry { depth: 0, volume: 0 }, Entry { depth: 12.5, volume: 100.125 }]
+}
+
+test "a faulty table is refused at the line that's at fault" {
+  expect refusal_of(() => read_table("{table_header}0,0\n"))
+    == "a strapping table needs at least two entries"
+  expect refusal_of(() => read_table("{table_header}0,0\n\n5,9\n5,10\n"))
+    == "each entry must be deeper than the one before, on line 5"
+  expect refusal_of(() => read_table("{table_header}0,10\n5,9\n"))
+    == "a deeper entry can't hold less fuel, on line 3"
+}
+
+test "a spreadsheet's export is read, with its columns in any order and some to spare" {
+  found = read_dips("\u{feff}By, Temperature_C ,time,depth_mm\r\nAnn, -3.5 ,1970-01-01 01:00,7\r\n")
+  expect found.rows == [Dip { time: Moment.epoch() + 1h, depth: 7, temperature: -3.5 }]
+  expect found.lines == [2]
+}
+
+test "a file with only its header has no movements" {
+  expect read_movements(movements_header).is_empty()
+}
+
+test "a file that's empty, has no header or is of another kind is refused" {
+  text = each("", "2027-01-05 06:00,40,15\n", dips_header)
+  expect refusal_of(() => read_movements(text))
+    == "the first line must name the columns time,liters,temperature_c"
+}
+
+table BadRow | row: Str                      | problem: Str {
+  negative   | "2027-01-05 06:00,-1,15"      | "liters: must be from 0 to 1000000000"
+  too_fine   | "2027-01-05 06:00,1.2345,15"  | "liters: must be a number with at most 3 decimal places"
+  quoted     | `2027-01-05 06:00,"1,200",15` | "liters: must be a number with at most 3 decimal places"
+  split      | "2027-01-05 06:00,1,200,15"   | "a row has a different number of cells than the header"
+  kelvin     | "2027-01-05 06:00,1,288"      | "temperature_c: must be from -100 to 200"
+  no_clock   | "2027-01-05,1,15"             | "time: must be a date and time such as 2027-01-05 06:30"
+}
+
+test "one bad row refuses the file" {
+  bad = each(BadRow.all)
+  expect refusal_of(() => read_movements("{movements_header}2027-01-05 05:00,1,15\n{bad.row}\n"))
+    == "{bad.problem}, on line 3"
+}
+
+test "a damaged file is read or refused, and never panics" (position: u16, new_byte: u8?) {
+  var bytes = copy "time,depth_mm,liters,temperature_c\n2027-01-05 06:00,0,0,1\n2027-01-06T06:00:01,9.5,70,-2\n".bytes
+  index = Int(position) % bytes.size
+  if new_byte is some(byte) { bytes[index] = byte } else { bytes.truncate(index) }
+  text = bytes.utf8_lossy()
+  _ = refusal_of(() => read_table(text))
+  _ = refusal_of(() => read_dips(text))
+  _ = refusal_of(() => read_movements(text))
+}
