@@ -1,0 +1,59 @@
+// Lays out the periods for a person to read.
+import unicode
+import ./clock_time { ClockTime }
+import ./period { Period, Verdict }
+import ./units { ReferenceTemperature }
+
+table Column  | heading: Str  | align: unicode.Align {
+  from        | "From"        | :left
+  to          | "To"          | :left
+  opening     | "Opening"     | :right
+  delivered   | "Delivered"   | :right
+  sold        | "Sold"        | :right
+  closing     | "Closing"     | :right
+  loss        | "Loss"        | :right
+  uncertainty | "Uncertainty" | :right
+  verdict     | "Verdict"     | :left
+}
+
+table verdict_word(verdict: Verdict) -> Str {
+  :ok   => "ok"
+  :leak => "LEAK"
+  :gain => "GAIN"
+}
+
+fn cell(period: Period, column: Column) -> Text {
+  match column {
+    :from => "{ClockTime { moment: period.from }}"
+    :to => "{ClockTime { moment: period.to }}"
+    :opening => "{period.opening.liters}"
+    :delivered => "{period.delivered.liters}"
+    :sold => "{period.sold.liters}"
+    :closing => "{period.closing.liters}"
+    :loss => "{period.loss()}"
+    :uncertainty => "{period.uncertainty()}"
+    :verdict => verdict_word(period.verdict())
+  }
+}
+
+pub fn render(periods: [Period], reference: ReferenceTemperature) -> Text {
+  var rows: List<List<Text>> = [Column.all.map(column => Text(column.heading))]
+  for period in periods { rows.push(Column.all.map(column => cell(period, column))) }
+  title = "Liters at {reference.text().without_trailing_zeros()} °C"
+  grid = unicode.format_table(rows, Column.all.map(column => column.align))
+  "{title}\n\n{grid}\n{summary(periods)}"
+}
+
+fn summary(periods: [Period]) -> Text {
+  leaks = periods.count(period => period.verdict() == :leak)
+  gains = periods.count(period => period.verdict() == :gain)
+  total = periods.size.with_noun("period", "periods")
+  var lines = if leaks == 0 {
+    "No leak flagged in {total}.\n"
+  } else {
+    "Leak flagged in {leaks} of {total}.\n"
+  }
+
+  if gains > 0 { lines.add("Unexplained gain in {gains} of {total}.\n") }
+  lines
+}

@@ -1,0 +1,35 @@
+import ./fixtures { dip, movement, perfect, upright_tank }
+import ./tank { Dip, Tolerances }
+import ./units { Depth }
+
+fn day(number: Int, closing_depth: Depth) -> Period {
+  start = Moment.epoch() + 24h * (number - 1)
+  Period(
+    upright_tank(Tolerances { ..perfect, dipstick: 1 }),
+    Dip { ..dip(1000, 15), time: start },
+    [movement(500, 15)],
+    [movement(200, 15)],
+    Dip { ..dip(closing_depth, 15), time: start + 24h },
+  )
+}
+
+test "each period has a line, and the verdicts are counted" {
+  expect render([day(1, 1030.05), day(2, 1000), day(3, 1040)], 15.56) == """
+    Liters at 15.56 °C
+
+    From              To                Opening  Delivered   Sold  Closing    Loss  Uncertainty  Verdict
+    1970-01-01 00:00  1970-01-02 00:00  10000.0      500.0  200.0  10300.5    -0.5         20.0  ok
+    1970-01-02 00:00  1970-01-03 00:00  10000.0      500.0  200.0  10000.0   300.0         20.0  LEAK
+    1970-01-03 00:00  1970-01-04 00:00  10000.0      500.0  200.0  10400.0  -100.0         20.0  GAIN
+
+    Leak flagged in 1 of 3 periods.
+    Unexplained gain in 1 of 3 periods.
+
+    """
+}
+
+test "a report with no leak says so" {
+  report = render([day(1, 1030)], 20)
+  expect report.starts_with("Liters at 20 °C\n")
+  expect report.ends_with("ok\n\nNo leak flagged in 1 period.\n")
+}
