@@ -8,17 +8,19 @@ pub type Rise = Int where 0 <= it <= 1_000_000_000_000  // in milliliters
 pub data Cubic { width: Width, rise: Rise, start_handle: Rise, end_handle: Rise }
   where start_handle <= rise and end_handle <= rise
 
-// Returns the height at x, rounded down. That's the only rounding, so it can't make the curve dip.
+// Returns the height at x, to the nearest unit. It's rounded only once, so it can't dip.
 pub fn Cubic.height_at(self, x: Int) -> Rise {
   proved require 0 <= x <= @width
 
   claim never panics
-  claim result == scaled_height(self, x) / (@width * @width * @width)
+  spec scale = @width * @width * @width
+  claim result == (scaled_height(self, x) + scale / 2) / scale
   claim result <= @rise
   claim if x == 0 { result == 0 }
   claim if x == @width { result == @rise }
 
-  Int(@scaled_height_at(x) / (i128(@width) * @width * @width))
+  cube = i128(@width) * @width * @width
+  Int((@scaled_height_at(x) + cube / 2) / cube)
 }
 
 fn Cubic.scaled_height_at(self, x: Int) -> i128 {

@@ -44,7 +44,7 @@ pub fn Curve.shallowest(self) -> Depth { @entries[0].depth }
 pub fn Curve.deepest(self) -> Depth { @entries[@entries.size - 1].depth }
 pub fn Curve.covers(self, depth: Depth) -> Bool { @shallowest() <= depth <= @deepest() }
 
-// Returns the volume to the milliliter, rounded down.
+// Returns the volume to the nearest milliliter.
 pub fn Curve.volume_at(self, depth: Depth) -> Volume {
   proved require @covers(depth)
 

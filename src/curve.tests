@@ -20,6 +20,13 @@ test "two entries make a straight line" {
   expect curve_through([(10, 50), (20, 350)]).volume_at(12.5) == 125
 }
 
+test "a straight line stays exact when its rise doesn't divide by three" {
+  curve = curve_through([(100, 1000), (3000, 30_000)])
+  for depth in 100..=3000 {
+    expect curve.volume_at(Millimeters(depth)) == Liters(10 * depth)
+  }
+}
+
 test "a parabola is reproduced, however the entries are spaced" {
   curve = curve_through([10, 13, 20, 22, 40].map(depth => (depth, 3 * depth * depth)))
   depth = each(10..=40)
