@@ -3,6 +3,7 @@
 import csv
 import ./clock_time { ClockTime }
 import ./curve { Curve, Entry }
+import ./reconcile { DipProblem }
 import ./tank { Dip, Movement }
 import ./units { Depth, Temperature, Volume }
 
@@ -16,7 +17,7 @@ pub Refusal is Shown {
 // Each row has the number of the line that it starts on.
 pub data Numbered<T> { rows: List<T>, lines: List<Int> }
 
-pub fn Numbered.refusal(self, index: Int, message: Str) -> Refusal {
+fn Numbered.refusal(self, index: Int, message: Str) -> Refusal {
   Refusal { message: "{message}, on line {@lines[index]}" }
 }
 
@@ -48,6 +49,20 @@ pub fn read_dips(text: Str) -> Numbered<Dip> {
 
   Numbered { rows, lines: found.lines }
 }
+
+pub fn dip_refusal(dips: Numbered<Dip>, curve: Curve, problem: DipProblem) -> Refusal {
+  match problem {
+    :too_few => Refusal { message: "it takes at least two dips to make a period" }
+    :not_later(index) => dips.refusal(index, "each dip must be later than the one before")
+    :outside_table(index) => {
+      depth = depth_text(dips.rows[index].depth)
+      range = "{depth_text(curve.shallowest())} to {depth_text(curve.deepest())}"
+      dips.refusal(index, "a dip of {depth} is outside the table ({range})")
+    }
+  }
+}
+
+fn depth_text(depth: Depth) -> Text { "{depth.text().without_trailing_zeros()} mm" }
 
 pub fn read_movements(text: Str) -> List<Movement> {
   read_rows<MovementRow>(text).rows.map(row => {
