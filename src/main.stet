@@ -3,10 +3,9 @@ import cli
 import io
 import system
 import ./correction { Correction }
-import ./period { Period }
 import ./reconcile
 import ./records { Refusal }
-import ./report
+import ./report { Report }
 import ./tank { Tank, Tolerances }
 import ./units {
   DipstickTolerance, Expansion, MeterTolerance, ReferenceTemperature, ThermometerTolerance,
@@ -69,14 +68,21 @@ fn load<T: Owned>(file: cli.File, parse: fn(Str) -> T fails Refusal) -> T {
   parse(text) catch refusal { fail refusal_in(file, refusal) }
 }
 
-fn reconcile_files(options: Options) -> List<Period> {
+fn reconcile_files(options: Options) -> Report {
   curve = load(options.strapping, records.read_table)
   dips = load(options.dips, records.read_dips)
   deliveries = load(options.deliveries, records.read_movements)
   sales = load(options.sales, records.read_movements)
   tank = Tank { curve, correction: options.correction(), tolerances: options.tolerances() }
-  reconcile.periods(tank, dips.rows, deliveries, sales) catch problem {
+  periods = reconcile.periods(tank, dips.rows, deliveries, sales) catch problem {
     fail refusal_in(options.dips, records.dip_refusal(dips, curve, problem))
+  }
+
+  Report {
+    reference: options.reference,
+    uncounted_deliveries: reconcile.uncounted(periods, deliveries),
+    uncounted_sales: reconcile.uncounted(periods, sales),
+    periods,
   }
 }
 
@@ -87,11 +93,11 @@ fn stop(outcome: Outcome, message: Str) -> u8 {
 
 fn main() -> u8 {
   options = cli.read<Options>("tankdip") catch e { return cli.report(e) }
-  periods = reconcile_files(options) catch refusal { return stop(:refused, refusal.message) }
-  io.with_stdout(print => print(report.render(periods, options.reference))) catch e {
+  report = reconcile_files(options) catch refusal { return stop(:refused, refusal.message) }
+  io.with_stdout(print => print(report.render())) catch e {
     return stop(:output_lost, "the report is incomplete: {e}")
   }
 
-  outcome: Outcome = if periods.any(period => period.verdict() == :leak) { :leak } else { :no_leak }
+  outcome: Outcome = if report.has_leak() { :leak } else { :no_leak }
   outcome.exit_code
 }

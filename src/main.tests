@@ -79,6 +79,16 @@ test "the reference temperature can be chosen" with scenarios {
   })
 }
 
+test "the report says how many deliveries and sales fall outside every period" with scenarios {
+  with_depot(() => {
+    write_dips("2027-01-04 10:00,1500,15\n2027-01-05 06:00,1200,15\n")
+    result = run_command(arguments)
+    expect result.exit_code == 0
+    expect result.stdout.lines().last()
+      == "Not counted, because they fall outside every period: 1 delivery and 0 sales."
+  })
+}
+
 test "a dip above or below the table is refused, and no report is printed" with scenarios {
   with_depot(() => {
     for depth in ["99.999", "3000.001"] {

@@ -42,6 +42,13 @@ pub fn periods(tank: Tank, dips: [Dip], deliveries: [Movement], sales: [Movement
   List.filled_by(dips.size - 1, i => Period(tank, dips[i], delivered[i], sold[i], dips[i + 1]))
 }
 
+// Counts the movements that no period has, because they're too early or too late.
+pub fn uncounted(periods: [Period], movements: [Movement]) -> Int {
+  require periods.size > 0
+
+  movements.count(movement => not (periods[0].from < movement.time <= periods[periods.size - 1].to))
+}
+
 // Dips that are out of order aren't sorted, since a mistyped date would then look like a leak.
 fn check_dips(curve: Curve, dips: [Dip]) {
   claim succeeds == (dips.size >= 2 and is_in_order(dips) and is_inside_table(curve, dips))

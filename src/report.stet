@@ -36,12 +36,29 @@ fn cell(period: Period, column: Column) -> Text {
   }
 }
 
-pub fn render(periods: [Period], reference: ReferenceTemperature) -> Text {
+pub data Report {
+  reference: ReferenceTemperature,
+  periods: List<Period>,
+  uncounted_deliveries: Int = 0,
+  uncounted_sales: Int = 0,
+}
+
+pub fn Report.has_leak(self) -> Bool { @periods.any(period => period.verdict() == :leak) }
+
+pub fn Report.render(self) -> Text {
   var rows: List<List<Text>> = [Column.all.map(column => Text(column.heading))]
-  for period in periods { rows.push(Column.all.map(column => cell(period, column))) }
-  title = "Liters at {reference.text().without_trailing_zeros()} °C"
+  for period in @periods { rows.push(Column.all.map(column => cell(period, column))) }
+  title = "Liters at {@reference.text().without_trailing_zeros()} °C"
   grid = unicode.format_table(rows, Column.all.map(column => column.align))
-  "{title}\n\n{grid}\n{summary(periods)}"
+  "{title}\n\n{grid}\n{summary(@periods)}{@uncounted_note()}"
+}
+
+// A sale with a mistyped date looks like a leak, so the report says what it left out.
+fn Report.uncounted_note(self) -> Text {
+  if @uncounted_deliveries == 0 and @uncounted_sales == 0 { return "" }
+  deliveries = @uncounted_deliveries.with_noun("delivery", "deliveries")
+  sales = @uncounted_sales.with_noun("sale", "sales")
+  "Not counted, because they fall outside every period: {deliveries} and {sales}.\n"
 }
 
 fn summary(periods: [Period]) -> Text {

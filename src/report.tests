@@ -14,7 +14,8 @@ fn day(number: Int, closing_depth: Depth) -> Period {
 }
 
 test "each period has a line, and the verdicts are counted" {
-  expect render([day(1, 1030.05), day(2, 1000), day(3, 1040)], 15.56) == """
+  report = Report { reference: 15.56, periods: [day(1, 1030.05), day(2, 1000), day(3, 1040)] }
+  expect report.render() == """
     Liters at 15.56 °C
 
     From              To                Opening  Delivered   Sold  Closing    Loss  Uncertainty  Verdict
@@ -29,7 +30,7 @@ test "each period has a line, and the verdicts are counted" {
 }
 
 test "a report with no leak says so" {
-  report = render([day(1, 1030)], 20)
+  report = Report { reference: 20, periods: [day(1, 1030)] }.render()
   expect report.starts_with("Liters at 20 °C\n")
   expect report.ends_with("ok\n\nNo leak flagged in 1 period.\n")
 }
