@@ -17,3 +17,10 @@
 5. A tank that lost nothing raises no alarm, however cold the night, as long as the instruments are
    as good as I said they are.
 6. Every delivery and sale between the first dip and the last is counted once, in its own period.
+
+## Other rules that a user would notice
+- Two identical rows in the deliveries or the sales are two movements, and both count.
+- A number with too many decimal places is refused, and never rounded. The expansion may have seven,
+  and a meter's tolerance three.
+- Column names may be in any case. Blank lines, and spaces around a cell, are ignored.
+- A file with nothing in it is refused, because a failed export mustn't read as "no sales".
