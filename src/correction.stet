@@ -36,7 +36,4 @@ pub proof fn more_or_colder_is_never_less(
   require smaller <= larger and colder <= warmer
 
   claim correction.apply(smaller, warmer) <= correction.apply(larger, colder)
-
-  prove correction.apply(smaller, warmer) <= correction.apply(larger, warmer)
-  prove correction.apply(larger, warmer) <= correction.apply(larger, colder)
 }

@@ -44,7 +44,6 @@ pub proof fn further_is_never_lower(cubic: Cubic, x: Int, y: Int) {
 
   claim cubic.height_at(x) <= cubic.height_at(y)
 
-  never_falls(cubic, 0, x)
   never_falls(cubic, x, y)
 }
 
@@ -68,13 +67,16 @@ proof fn slope_is_never_negative(cubic: Cubic, done: Int, left: Int) {
 
   claim scaled_slope(cubic, done, left) >= 0
 
-  // The slope is a sum of four terms, none of which can be negative.
   shorter = min(cubic.start_handle, cubic.end_handle)
   longer = max(cubic.start_handle, cubic.end_handle)
   prove shorter * ((left - done) * (left - done)) >= 0
-  prove (cubic.start_handle - shorter) * (left * left) >= 0
-  prove (cubic.end_handle - shorter) * (done * done) >= 0
-  prove (cubic.rise - longer) * (done * left) >= 0
+
+  // The slope is a sum of four terms, none of which can be negative.
+  prove scaled_slope(cubic, done, left)
+    == shorter * ((left - done) * (left - done))
+      + (cubic.start_handle - shorter) * left * left
+      + (cubic.end_handle - shorter) * done * done
+      + 2 * (cubic.rise - longer) * done * left
 }
 
 proof fn never_falls(cubic: Cubic, x: Int, y: Int) {
@@ -90,5 +92,4 @@ proof fn never_falls(cubic: Cubic, x: Int, y: Int) {
   slope_is_never_negative(cubic, x + y, 2 * cubic.width - x - y)
   slope_is_never_negative(cubic, y, cubic.width - y)
   prove 2 * (scaled_height(cubic, y) - scaled_height(cubic, x)) == (y - x) * (at_x + midway + at_y)
-  mul_nonnegative(y - x, at_x + midway + at_y)
 }

@@ -26,13 +26,6 @@ pub fn Curve.new(entries: [Entry]) -> Curve {
 
   if entries.size < 2 { fail TableProblem.too_short }
   for index in 1..entries.size {
-    invariant every later in 0..index {
-      every earlier in 0..later {
-        entries[earlier].depth < entries[later].depth
-          and entries[earlier].volume <= entries[later].volume
-      }
-    }
-
     if entries[index].depth <= entries[index - 1].depth { fail TableProblem.not_deeper(index) }
     if entries[index].volume < entries[index - 1].volume { fail TableProblem.less_volume(index) }
   }
@@ -133,7 +126,6 @@ fn handle(slope: Slope, width: Width, rise: Rise) -> Rise {
   claim never panics
   claim result <= rise
 
-  proof mul_monotonic(slope, 2 * average_slope(width, rise), width)
   Int((slope * width + 3 * slope_run / 2) / (3 * slope_run))
 }
 

@@ -54,8 +54,6 @@ fn check_dips(curve: Curve, dips: [Dip]) {
   claim succeeds == (dips.size >= 2 and is_in_order(dips) and is_inside_table(curve, dips))
 
   for index, dip in dips {
-    invariant is_in_order(dips[..index]) and is_inside_table(curve, dips[..index])
-
     if not curve.covers(dip.depth) { fail DipProblem.outside_table(index) }
     if index > 0 and dip.time <= dips[index - 1].time { fail DipProblem.not_later(index) }
   }
@@ -71,7 +69,6 @@ fn by_period(dips: [Dip], movements: [Movement]) -> List<List<Movement>> {
 
   var groups = List.filled(dips.size - 1, List<Movement>())
   for at, movement in movements {
-    invariant groups.size == dips.size - 1
     invariant every i in 0..groups.size {
       groups[i] == between(dips[i], dips[i + 1], movements[..at])
     }

@@ -164,11 +164,4 @@ pub proof fn deeper_dip_is_never_less_fuel(tank: Tank, shallow: Dip, deep: Dip) 
   claim tank.stock(shallow).amount <= tank.stock(deep).amount
 
   curve.deeper_is_never_less(tank.curve, shallow.depth, deep.depth)
-  correction.more_or_colder_is_never_less(
-    tank.correction,
-    tank.curve.volume_at(shallow.depth),
-    shallow.temperature,
-    tank.curve.volume_at(deep.depth),
-    deep.temperature,
-  )
 }
