@@ -21,7 +21,7 @@ From              To                Opening  Delivered    Sold  Closing   Loss  
 Leak flagged in 1 of 4 periods.
 ```
 
-On the second line the temperature fell by 9 °C overnight. The level dropped by 186 liters, and no
+On the second line the temperature fell by 9 °C overnight. The dips fell by 186 liters, and no
 alarm was raised.
 
 A period runs from one dip to the next, and its loss is opening + delivered − sold − closing.
