@@ -9,7 +9,7 @@ pub type RoundedLiters = Decimal(1)
 const picoliters_per_tenth = picoliters_per_liter / 10
 
 // An estimate as it's printed. The verdict goes by these, so that a reader can check it by eye.
-pub data Figure { liters: RoundedLiters, uncertainty: RoundedLiters }
+pub data Figure { liters: RoundedLiters, uncertainty: RoundedLiters } where uncertainty >= 0
 
 pub spec fn Figure.allows(self, picoliters: Int) -> Bool {
   is_within(
@@ -87,6 +87,7 @@ pub fn Period.uncertainty(self) -> RoundedLiters {
 
 pub fn Period.verdict(self) -> Verdict {
   claim (result == :leak) == (@loss() > @uncertainty())
+  claim (result == :gain) == (-@loss() > @uncertainty())
 
   if @loss() > @uncertainty() { return :leak }
   if -@loss() > @uncertainty() { :gain } else { :ok }

@@ -56,3 +56,8 @@ test "rounding alone can't raise an alarm" {
     Period(upright_tank(perfect), dip(100.006, 15), [], [movement(0.03, 15)], dip(100.003, 15))
   expect period.loss() == 0.1 and period.verdict() == :ok
 }
+
+test "fuel that swells on a warm day isn't a gain" {
+  day = Period(upright_tank(perfect), dip(1980, 5), [], [], dip(2020, 25))
+  expect day.loss() == 0 and day.verdict() == :ok
+}

@@ -28,7 +28,8 @@ pub spec fn could_meter_all(
 }
 
 // If every reading is within its instrument's tolerance, a tank that lost nothing is never flagged,
-// whatever the temperatures. One that lost more than twice the uncertainty always is.
+// whatever the temperatures. One that lost more than twice the uncertainty always is. The same goes
+// for a gain.
 pub proof fn verdict_is_sound(
   tank: Tank,
   opening: Dip,
@@ -50,6 +51,8 @@ pub proof fn verdict_is_sound(
     is_within(lost, period.loss().units * picoliters_per_tenth, uncertainty)
       and (if lost <= 0 { period.verdict() != :leak })
       and (if lost > 2 * uncertainty { period.verdict() == :leak })
+      and (if lost >= 0 { period.verdict() != :gain })
+      and (if -lost > 2 * uncertainty { period.verdict() == :gain })
   }
 
   tank.stock_allows_the_truth(opening, truth.opening)
