@@ -1,8 +1,11 @@
 // Turns one reading into an amount of fuel, with the uncertainty that its instruments leave.
+part worst_case
+
 import ./correction { Correction, Picoliters, PossibleTemperature, PossibleVolume }
 import ./curve { Curve }
 import ./units {
-  Depth, DipstickTolerance, Liters, MeterTolerance, Temperature, ThermometerTolerance, Volume,
+  Depth, DipstickTolerance, Liters, MeterTolerance, Millimeters, Temperature, ThermometerTolerance,
+  Volume,
 }
 
 pub data Dip { time: Moment, depth: Depth, temperature: Temperature }
@@ -33,10 +36,13 @@ pub fn Tank.stock(self, dip: Dip) -> Estimate {
 
   claim never panics
   claim result.amount == @correction.apply(@curve.volume_at(dip.depth), dip.temperature)
+  claim result.uncertainty == @dip_uncertainty(dip)
 
   // The table says nothing beyond its ends, so the dipstick's error stops there.
   shallowest = max(dip.depth - @tolerances.dipstick, @curve.shallowest())
   deepest = min(dip.depth + @tolerances.dipstick, @curve.deepest())
+  proof curve.deeper_is_never_less(@curve, shallowest, dip.depth)
+  proof curve.deeper_is_never_less(@curve, dip.depth, deepest)
   @estimate(
     @curve.volume_at(shallowest),
     @curve.volume_at(dip.depth),
@@ -48,6 +54,7 @@ pub fn Tank.stock(self, dip: Dip) -> Estimate {
 pub fn Tank.metered(self, movement: Movement, meter: MeterTolerance) -> Estimate {
   claim never panics
   claim result.amount == @correction.apply(movement.volume, movement.temperature)
+  claim result.uncertainty == @meter_uncertainty(movement, meter)
 
   volume = movement.volume
   error = Liters.units((volume.units * meter.units).ceil_div(100_000))
@@ -63,6 +70,10 @@ fn Tank.estimate(
   most: PossibleVolume,
   temperature: Temperature,
 ) -> Estimate {
+  claim if least <= reading <= most {
+    result.uncertainty == @furthest_error(least.units, reading.units, most.units, temperature.units)
+  }
+
   amount = @correction.apply(reading, temperature)
   low = @correction.apply(least, temperature + @tolerances.thermometer)
   high = @correction.apply(most, temperature - @tolerances.thermometer)
