@@ -19,8 +19,17 @@ pub spec fn Figure.allows(self, picoliters: Int) -> Bool {
   )
 }
 
+// A figure's liters are the nearest tenth, and its uncertainty is the fewest tenths that cover both
+// the reading's uncertainty and that rounding.
+pub spec fn Figure.is_rounded_from(self, amount: Int, uncertainty: Int) -> Bool {
+  rounding = (@liters.units * picoliters_per_tenth - amount).abs()
+  spare = @uncertainty.units * picoliters_per_tenth - (uncertainty + rounding)
+  2 * rounding <= picoliters_per_tenth and 0 <= spare < picoliters_per_tenth
+}
+
 // The uncertainty grows to cover the rounding, so that rounding can't raise an alarm.
 fn rounded(estimate: Estimate) -> Figure {
+  claim result.is_rounded_from(estimate.amount, estimate.uncertainty)
   claim is_within(
     result.liters.units * picoliters_per_tenth,
     estimate.amount,
@@ -39,8 +48,19 @@ fn rounded(estimate: Estimate) -> Figure {
   }
 }
 
+pub spec fn metered_amount(tank: Tank, movements: [Movement]) -> Int {
+  movements.sum(movement => tank.correction.apply(movement.volume, movement.temperature))
+}
+
+pub spec fn metered_uncertainty(tank: Tank, movements: [Movement], meter: MeterTolerance) -> Int {
+  movements.sum(movement => tank.meter_uncertainty(movement, meter))
+}
+
 // A meter that reads high does so all day, so its errors add up and don't cancel.
 fn total(tank: Tank, movements: [Movement], meter: MeterTolerance) -> Estimate {
+  claim result.amount == metered_amount(tank, movements)
+  claim result.uncertainty == metered_uncertainty(tank, movements, meter)
+
   Estimate {
     amount: movements.sum(movement => tank.metered(movement, meter).amount),
     uncertainty: movements.sum(movement => tank.metered(movement, meter).uncertainty),
@@ -66,6 +86,18 @@ pub fn Period.new(
   closing: Dip,
 ) -> Period {
   proved require tank.curve.covers(opening.depth) and tank.curve.covers(closing.depth)
+
+  claim result.from == opening.time and result.to == closing.time
+  claim result.opening.is_rounded_from(tank.stock(opening).amount, tank.dip_uncertainty(opening))
+  claim result.closing.is_rounded_from(tank.stock(closing).amount, tank.dip_uncertainty(closing))
+  claim result.delivered.is_rounded_from(
+    metered_amount(tank, deliveries),
+    metered_uncertainty(tank, deliveries, tank.tolerances.delivery_meter),
+  )
+  claim result.sold.is_rounded_from(
+    metered_amount(tank, sales),
+    metered_uncertainty(tank, sales, tank.tolerances.sales_meter),
+  )
 
   Period {
     from: opening.time,

@@ -27,6 +27,45 @@ pub spec fn could_meter_all(
     and every i in 0..readings.size { tank.could_meter(readings[i], meter, truths[i]) }
 }
 
+pub spec fn true_loss(tank: Tank, truth: Truth) -> Int {
+  true_stock(tank, truth.opening)
+    + true_total(tank, truth.deliveries)
+    - true_total(tank, truth.sales)
+    - true_stock(tank, truth.closing)
+}
+
+// A period's uncertainty as README.md gives it, before any rounding.
+pub spec fn combined_uncertainty(
+  tank: Tank,
+  opening: Dip,
+  deliveries: [Movement],
+  sales: [Movement],
+  closing: Dip,
+) -> Int {
+  tank.dip_uncertainty(opening)
+    + metered_uncertainty(tank, deliveries, tank.tolerances.delivery_meter)
+    + metered_uncertainty(tank, sales, tank.tolerances.sales_meter)
+    + tank.dip_uncertainty(closing)
+}
+
+// Rounding adds less than 0.6 liters to the uncertainty, and never takes from it.
+pub proof fn uncertainty_is_as_documented(
+  tank: Tank,
+  opening: Dip,
+  deliveries: [Movement],
+  sales: [Movement],
+  closing: Dip,
+) {
+  require tank.curve.covers(opening.depth) and tank.curve.covers(closing.depth)
+
+  spec combined = combined_uncertainty(tank, opening, deliveries, sales, closing)
+  claim if Period.new(tank, opening, deliveries, sales, closing) returns period {
+    combined
+      <= period.uncertainty().units * picoliters_per_tenth
+      < combined + 6 * picoliters_per_tenth
+  }
+}
+
 // If every reading is within its instrument's tolerance, a tank that lost nothing is never flagged,
 // whatever the temperatures. One that lost more than twice the uncertainty always is. The same goes
 // for a gain.
@@ -42,10 +81,7 @@ pub proof fn verdict_is_sound(
   require could_meter_all(tank, deliveries, tank.tolerances.delivery_meter, truth.deliveries)
   require could_meter_all(tank, sales, tank.tolerances.sales_meter, truth.sales)
 
-  spec lost = true_stock(tank, truth.opening)
-    + true_total(tank, truth.deliveries)
-    - true_total(tank, truth.sales)
-    - true_stock(tank, truth.closing)
+  spec lost = true_loss(tank, truth)
   claim if Period.new(tank, opening, deliveries, sales, closing) returns period {
     uncertainty = period.uncertainty().units * picoliters_per_tenth
     is_within(lost, period.loss().units * picoliters_per_tenth, uncertainty)
@@ -53,6 +89,34 @@ pub proof fn verdict_is_sound(
       and (if lost > 2 * uncertainty { period.verdict() == :leak })
       and (if lost >= 0 { period.verdict() != :gain })
       and (if -lost > 2 * uncertainty { period.verdict() == :gain })
+  }
+
+  tank.stock_allows_the_truth(opening, truth.opening)
+  tank.stock_allows_the_truth(closing, truth.closing)
+  total_allows_the_truth(tank, deliveries, tank.tolerances.delivery_meter, truth.deliveries)
+  total_allows_the_truth(tank, sales, tank.tolerances.sales_meter, truth.sales)
+}
+
+// How much can go missing unflagged depends only on the instruments, and not on the uncertainty
+// that the program works out.
+pub proof fn no_large_leak_is_missed(
+  tank: Tank,
+  opening: Dip,
+  deliveries: [Movement],
+  sales: [Movement],
+  closing: Dip,
+  truth: Truth,
+) {
+  require tank.could_dip(opening, truth.opening) and tank.could_dip(closing, truth.closing)
+  require could_meter_all(tank, deliveries, tank.tolerances.delivery_meter, truth.deliveries)
+  require could_meter_all(tank, sales, tank.tolerances.sales_meter, truth.sales)
+
+  spec lost = true_loss(tank, truth)
+  spec limit =
+    2 * combined_uncertainty(tank, opening, deliveries, sales, closing) + 8 * picoliters_per_tenth
+  claim if Period.new(tank, opening, deliveries, sales, closing) returns period {
+    (if lost > limit { period.verdict() == :leak })
+      and (if -lost > limit { period.verdict() == :gain })
   }
 
   tank.stock_allows_the_truth(opening, truth.opening)
