@@ -3,7 +3,6 @@ import cli
 import io
 import system
 import ./correction { Correction }
-import ./reconcile
 import ./records { Refusal }
 import ./report { Report }
 import ./tank { Tank, Tolerances }
@@ -74,15 +73,8 @@ fn reconcile_files(options: Options) -> Report {
   deliveries = load(options.deliveries, records.read_movements)
   sales = load(options.sales, records.read_movements)
   tank = Tank { curve, correction: options.correction(), tolerances: options.tolerances() }
-  periods = reconcile.periods(tank, dips.rows, deliveries, sales) catch problem {
+  Report(tank, dips.rows, deliveries, sales) catch problem {
     fail refusal_in(options.dips, records.dip_refusal(dips, curve, problem))
-  }
-
-  Report {
-    reference: options.reference,
-    uncounted_deliveries: reconcile.uncounted(periods, deliveries),
-    uncounted_sales: reconcile.uncounted(periods, sales),
-    periods,
   }
 }
 

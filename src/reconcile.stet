@@ -42,11 +42,70 @@ pub fn periods(tank: Tank, dips: [Dip], deliveries: [Movement], sales: [Movement
   List.filled_by(dips.size - 1, i => Period(tank, dips[i], delivered[i], sold[i], dips[i + 1]))
 }
 
-// Counts the movements that no period has, because they're too early or too late.
-pub fn uncounted(periods: [Period], movements: [Movement]) -> Int {
-  require periods.size > 0
+// How many periods count a movement that's made at this time.
+pub spec fn times_counted(dips: [Dip], time: Moment) -> Int {
+  range_list(0, dips.size - 1).count(i => dips[i].time < time <= dips[i + 1].time)
+}
 
-  movements.count(movement => not (periods[0].from < movement.time <= periods[periods.size - 1].to))
+// How many movements the periods count, all together.
+pub spec fn counted(dips: [Dip], movements: [Movement]) -> Int {
+  range_list(0, dips.size - 1).sum(i => between(dips[i], dips[i + 1], movements).size)
+}
+
+// Counts the movements that no period has, because they're too early or too late.
+pub fn uncounted(dips: [Dip], movements: [Movement]) -> Int {
+  proved require dips.size >= 2 and is_in_order(dips)
+
+  claim never panics
+  claim result == movements.count(movement => times_counted(dips, movement.time) == 0)
+  claim counted(dips, movements) + result == movements.size
+
+  prove every movement in movements {
+    (times_counted(dips, movement.time) == 0)
+      == not (dips[0].time < movement.time <= dips[dips.size - 1].time)
+  } by {
+    counted_once(dips, movement.time)
+  }
+
+  proof periods_share_out(dips, movements, dips.size - 1)
+  movements.count(movement => not (dips[0].time < movement.time <= dips[dips.size - 1].time))
+}
+
+// No movement is counted twice, and none between the first dip and the last is left out.
+pub proof fn counted_once(dips: [Dip], time: Moment) {
+  require dips.size >= 2 and is_in_order(dips)
+
+  claim times_counted(dips, time) == Int(dips[0].time < time <= dips[dips.size - 1].time)
+
+  counted_once_up_to(dips, time, dips.size - 1)
+}
+
+proof fn counted_once_up_to(dips: [Dip], time: Moment, last: Int) {
+  require 0 <= last < dips.size and is_in_order(dips)
+
+  claim range_list(0, last).count(i => dips[i].time < time <= dips[i + 1].time)
+    == Int(dips[0].time < time <= dips[last].time)
+
+  if last > 0 { counted_once_up_to(dips, time, last - 1) }
+}
+
+proof fn periods_share_out(dips: [Dip], movements: [Movement], last: Int) {
+  require 0 <= last < dips.size and is_in_order(dips)
+
+  claim range_list(0, last).sum(i => between(dips[i], dips[i + 1], movements).size)
+    == between(dips[0], dips[last], movements).size
+
+  if last > 0 {
+    periods_share_out(dips, movements, last - 1)
+    spans_join(dips[0], dips[last - 1], dips[last], movements)
+  }
+}
+
+proof fn spans_join(first: Dip, middle: Dip, last: Dip, movements: [Movement]) {
+  require first.time <= middle.time <= last.time
+
+  claim between(first, middle, movements).size + between(middle, last, movements).size
+    == between(first, last, movements).size
 }
 
 // Dips that are out of order aren't sorted, since a mistyped date would then look like a leak.

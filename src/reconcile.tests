@@ -46,5 +46,5 @@ test "movements come in any order, and one at the time of a dip is before that d
   tank = upright_tank(perfect)
   expect periods(tank, dips, movements, []).map(period => period.delivered.liters) == [68, 10]
   expect periods(tank, dips, [], movements).map(period => period.sold.liters) == [68, 10]
-  expect uncounted(periods(tank, dips, [], movements), movements) == 2
+  expect uncounted(dips, movements) == 2
 }

@@ -34,3 +34,18 @@ test "a report with no leak says so" {
   expect report.starts_with("Liters at 20 °C\n")
   expect report.ends_with("ok\n\nNo leak flagged in 1 period.\n")
 }
+
+test "deliveries and sales that no period has are counted apart, each kind by itself" {
+  start = Moment.epoch()
+  dips = [Dip { ..dip(1000, 15), time: start }, Dip { ..dip(1000, 15), time: start + 24h }]
+  moved = [start, start + 1ms, start + 24h, start + 24h + 1ms].map(time => {
+    Movement { ..movement(5, 15), time }
+  })
+
+  report = Report(upright_tank(perfect), dips, moved[1..3], moved[1..])
+  expect report.periods[0].delivered.liters == 10 and report.periods[0].sold.liters == 10
+  expect report.render().ends_with("outside every period: 0 deliveries and 1 sale.\n")
+  expect Report(upright_tank(perfect), dips, moved, moved[1..3])
+    .render()
+    .ends_with("outside every period: 2 deliveries and 0 sales.\n")
+}
