@@ -68,6 +68,19 @@ fn load<T: Owned>(file: cli.File, parse: fn(Str) -> T fails Refusal) -> T {
 }
 
 fn reconcile_files(options: Options) -> Report {
+  claim if succeeds {
+    any Report.new(_, _, _, _) returned report { report == result }
+  }
+
+  claim before Report.new(tank, _, _, _) {
+    tank.correction.expansion == options.expansion
+      and tank.correction.reference == options.reference
+      and tank.tolerances.dipstick == options.dipstick
+      and tank.tolerances.thermometer == options.thermometer
+      and tank.tolerances.delivery_meter == options.delivery_meter
+      and tank.tolerances.sales_meter == options.sales_meter
+  }
+
   curve = load(options.strapping, records.read_table)
   dips = load(options.dips, records.read_dips)
   deliveries = load(options.deliveries, records.read_movements)
@@ -84,6 +97,21 @@ fn stop(outcome: Outcome, message: Str) -> u8 {
 }
 
 fn main() -> u8 {
+  // A script can trust the exit code: 1 means a leak, and refused files never give 0.
+  claim if result == 1 {
+    any reconcile_files(_) returned report { report.has_leak() }
+  }
+
+  claim every reconcile_files(_) returned report {
+    if io.with_stdout failed _ {
+      result == 3
+    } else {
+      result == Int(report.has_leak()) and io.printed() == report.render().bytes
+    }
+  }
+
+  claim if reconcile_files failed _ { result == 2 and io.printed() == [] }
+
   options = cli.read<Options>("tankdip") catch e { return cli.report(e) }
   report = reconcile_files(options) catch refusal { return stop(:refused, refusal.message) }
   io.with_stdout(print => print(report.render())) catch e {

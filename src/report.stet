@@ -77,7 +77,11 @@ pub spec fn is_accounted_for(dips: [Dip], movements: [Movement], uncounted: Int)
     and counted(dips, movements) + uncounted == movements.size
 }
 
-pub fn Report.has_leak(self) -> Bool { @periods.any(period => period.verdict() == :leak) }
+pub fn Report.has_leak(self) -> Bool {
+  claim result == any period in @periods { period.loss().units > period.uncertainty().units }
+
+  @periods.any(period => period.verdict() == :leak)
+}
 
 pub spec fn not_counted_line(deliveries: Int, sales: Int) -> [u8] {
   "Not counted, because they fall outside every period: ".bytes
