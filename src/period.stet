@@ -2,7 +2,9 @@
 part true_loss
 
 import ./correction { picoliters_per_liter }
-import ./tank { Dip, Estimate, Movement, Tank, TrueDip, TrueMovement, is_within }
+import ./tank {
+  Dip, Estimate, Movement, Tank, TrueDip, TrueMovement, deeper_dip_is_never_less_fuel, is_within,
+}
 import ./units { MeterTolerance }
 
 pub type RoundedLiters = Decimal(1)
@@ -123,4 +125,14 @@ pub fn Period.verdict(self) -> Verdict {
 
   if @loss() > @uncertainty() { return :leak }
   if -@loss() > @uncertainty() { :gain } else { :ok }
+}
+
+// Rounding for the report can't make a deeper dip show less fuel either.
+pub proof fn deeper_dip_never_shows_less(tank: Tank, shallow: Dip, deep: Dip) {
+  require tank.curve.covers(shallow.depth) and tank.curve.covers(deep.depth)
+  require shallow.depth <= deep.depth and shallow.temperature == deep.temperature
+
+  claim rounded(tank.stock(shallow)).liters <= rounded(tank.stock(deep)).liters
+
+  deeper_dip_is_never_less_fuel(tank, shallow, deep)
 }

@@ -176,3 +176,12 @@ pub proof fn deeper_dip_is_never_less_fuel(tank: Tank, shallow: Dip, deep: Dip) 
 
   curve.deeper_is_never_less(tank.curve, shallow.depth, deep.depth)
 }
+
+pub proof fn dip_at_an_entry_gives_its_volume(tank: Tank, dip: Dip, index: Int) {
+  require 0 <= index < tank.curve.entries.size and dip.depth == tank.curve.entries[index].depth
+  require dip.temperature == tank.correction.reference
+
+  claim tank.stock(dip).amount == tank.curve.entries[index].volume.units * picoliters_per_milliliter
+
+  curve.passes_through_every_entry(tank.curve, index)
+}
