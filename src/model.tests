@@ -1,6 +1,9 @@
 // A slow model in floating point, written from README.md's formulas and Steffen's paper. It shares
 // no code with the program, and it also checks that the uncertainty is no larger than documented.
+import random
 import ./correction { Correction }
+import ./curve { Entry }
+import ./depots { Scale }
 import ./fixtures { curve_through }
 import ./reconcile
 import ./tank { Dip, Movement, Tank, Tolerances }
@@ -43,9 +46,9 @@ fn end_slope(own: F64, own_width: F64, next: F64, next_width: F64) -> F64 {
   (own * (1.0 + share) - next * share).clamp(0.0, 2.0 * own)
 }
 
-fn Model.volume(self, depth: F64) -> F64 {
-  x = @points().map(point => F64(point.0))
-  y = @points().map(point => F64(point.1))
+fn steffen_liters(entries: [Entry], depth: F64) -> F64 {
+  x = entries.map(entry => F64(entry.depth.units))
+  y = entries.map(entry => F64(entry.volume.units))
   n = x.size - 1
   h = List.filled_by(n, i => x[i + 1] - x[i])
   s = List.filled_by(n, i => (y[i + 1] - y[i]) / h[i])
@@ -57,13 +60,29 @@ fn Model.volume(self, depth: F64) -> F64 {
     2.0 * min(min(s[i - 1], s[i]), parabola / 2.0)
   })
 
-  inside = depth.clamp(0.0, x[n])
+  inside = (depth * 1000.0).round().clamp(x[0], x[n])
   i = x[..n].count(start => start <= inside) - 1
   a = (slopes[i] + slopes[i + 1] - 2.0 * s[i]) / (h[i] * h[i])
   b = (3.0 * s[i] - 2.0 * slopes[i] - slopes[i + 1]) / h[i]
   t = inside - x[i]
-  a * t * t * t + b * t * t + slopes[i] * t + y[i]
+  (a * t * t * t + b * t * t + slopes[i] * t + y[i]) / 1000.0
 }
+
+test "the curve is within a milliliter of Steffen's, for tables of every size" (
+  scale: Scale,
+  seed: u64,
+) {
+  var rng = random.new(seed)
+  curve = depots.draw_curve(edit rng, scale)
+  for _ in 0..20 {
+    depth = depots.draw_depth(edit rng, curve.entries)
+
+    // Rounding the height moves it by up to 0.5 ml, and rounding the handles by up to 0.375 ml.
+    expect (F64(curve.volume_at(depth)) - steffen_liters(curve.entries, F64(depth))).abs() < 0.00088
+  }
+}
+
+fn Model.volume(self, depth: F64) -> F64 { steffen_liters(curve_through(@points()).entries, depth) }
 
 data Reading { liters: F64, uncertainty: F64 }
 
