@@ -1,14 +1,20 @@
 // Draws tanks and their readings from a seed, with every decimal place in use.
 import random
+import ./correction { Correction }
 import ./curve { Curve, Entry }
-import ./units { Liters, Millimeters }
+import ./tank { Dip, Movement, Tank, Tolerances }
+import ./units { Degrees, Liters, Millimeters, PerDegree, Percent }
 
 // In the tiny tank, rounding and ties decide most figures. The largest is at the program's limits.
-pub table Scale | micrometers: Int | milliliters: Int {
-  tiny          | 50               | 2000
-  usual         | 3_000_000        | 60_000_000
-  largest       | 100_000_000      | 1_000_000_000_000
+// The columns are the most that's drawn, in each quantity's smallest unit.
+pub table Scale | micrometers: Int | milliliters: Int | dipstick: Int | thermometer: Int
+    | meter: Int {
+  tiny    | 50          | 2000              | 5           | 300  | 3000
+  usual   | 3_000_000   | 60_000_000        | 30_000      | 300  | 3000
+  largest | 100_000_000 | 1_000_000_000_000 | 100_000_000 | 2000 | 100_000
 }
+
+pub data Depot { tank: Tank, dips: List<Dip>, deliveries: List<Movement>, sales: List<Movement> }
 
 // Draws an end of the range now and then, and a number just above the low end too.
 fn draw(edit rng: random.Rng, low: Int, high: Int) -> Int {
@@ -35,4 +41,46 @@ pub fn draw_curve(edit rng: random.Rng, scale: Scale) -> Curve {
 pub fn draw_depth(edit rng: random.Rng, entries: [Entry]) -> Millimeters {
   piece = rng.below(entries.size - 1)
   Millimeters.units(draw(edit rng, entries[piece].depth.units, entries[piece + 1].depth.units))
+}
+
+fn draw_temperature(edit rng: random.Rng) -> Degrees {
+  Degrees.units(draw(edit rng, -10_000, 20_000))
+}
+
+// Most movements are at a dip's very time or a millisecond from it, and some are in no period.
+fn draw_movements(edit rng: random.Rng, scale: Scale, dips: [Dip]) -> List<Movement> {
+  List.filled_by(rng.below(12), _ => Movement {
+    time: dips[rng.below(dips.size)].time + [-5h, -1ms, 0ms, 1ms, 5h][rng.below(5)],
+    volume: Liters.units(draw(edit rng, 0, scale.milliliters)),
+    temperature: draw_temperature(edit rng),
+  })
+}
+
+pub fn draw_depot(scale: Scale, seed: u64) -> Depot {
+  var rng = random.new(seed)
+  tank = Tank {
+    curve: draw_curve(edit rng, scale),
+    correction: Correction {
+      expansion: PerDegree.units(draw(edit rng, 0, 40_000)),
+      reference: Degrees.units(draw(edit rng, 0, 5000)),
+    },
+    tolerances: Tolerances {
+      dipstick: Millimeters.units(draw(edit rng, 0, scale.dipstick)),
+      thermometer: Degrees.units(draw(edit rng, 0, scale.thermometer)),
+      delivery_meter: Percent.units(draw(edit rng, 0, scale.meter)),
+      sales_meter: Percent.units(draw(edit rng, 0, scale.meter)),
+    },
+  }
+
+  // The years run from 1900 to about 9500.
+  var time = Moment.epoch() + 24h * draw(edit rng, -25_567, 2_750_000), dips = List<Dip>()
+  for _ in 0..draw(edit rng, 2, 6) {
+    time += [1ms, 1s, 1m, 24h][rng.below(4)] * (1 + rng.below(30))
+    depth = draw_depth(edit rng, tank.curve.entries)
+    dips.push(Dip { time, depth, temperature: draw_temperature(edit rng) })
+  }
+
+  deliveries = draw_movements(edit rng, scale, dips)
+  sales = draw_movements(edit rng, scale, dips)
+  Depot { tank, dips, deliveries, sales }
 }

@@ -1,52 +1,21 @@
-// A slow model in floating point, written from README.md's formulas and Steffen's paper. It shares
-// no code with the program, and it also checks that the uncertainty is no larger than documented.
+// Two slow models. One is of the curve, in floating point, from Steffen's paper. The other is of
+// the report's figures, in exact integers, from README.md. That one reads the program's curve,
+// which the first has checked, and shares no other code with the program.
 import random
-import ./correction { Correction }
 import ./curve { Entry }
-import ./depots { Scale }
-import ./fixtures { curve_through }
-import ./reconcile
-import ./tank { Dip, Movement, Tank, Tolerances }
-import ./units { Degrees, Liters, Millimeters }
-
-type Count = Int where 0 <= it <= 30
-type Step = Int where 1 <= it <= 900
-type Amount = Int where 0 <= it <= 20_000
-type Warmth = Int where -30 <= it <= 50
-type PerMille = Int where 0 <= it <= 1000
-
-data Band { height: Step, liters: Amount }
-data DipCase { hours_later: Count, fill: PerMille, temperature: Warmth }
-data MovementCase { hour: Count, liters: Amount, temperature: Warmth }
-
-// The thermometer's tolerance is in tenths of a degree, and the meters' in tenths of a percent.
-data Model {
-  bottom: Band,
-  bands: List<Band>,
-  expansion_per_10000: Count,
-  reference: Count,
-  dipstick: Count,
-  thermometer: Count,
-  delivery_meter: Count,
-  sales_meter: Count,
-}
-
-fn Model.points(self) -> List<(Int, Int)> {
-  var points: List<(Int, Int)> = [(0, 0)]
-  for band in ([@bottom] + @bands).first_items(20) {
-    (depth, liters) = points[points.size - 1]
-    points.push((depth + band.height, liters + band.liters))
-  }
-
-  points
-}
+import ./depots { Depot, Scale }
+import ./period { Figure, Period, Verdict }
+import ./report { Report }
+import ./tank { Dip, Movement, Tank }
+import ./units { Liters, Millimeters }
 
 fn end_slope(own: F64, own_width: F64, next: F64, next_width: F64) -> F64 {
   share = own_width / (own_width + next_width)
   (own * (1.0 + share) - next * share).clamp(0.0, 2.0 * own)
 }
 
-fn steffen_liters(entries: [Entry], depth: F64) -> F64 {
+// Works in micrometers and milliliters.
+fn steffen_volume(entries: [Entry], depth: F64) -> F64 {
   x = entries.map(entry => F64(entry.depth.units))
   y = entries.map(entry => F64(entry.volume.units))
   n = x.size - 1
@@ -60,12 +29,11 @@ fn steffen_liters(entries: [Entry], depth: F64) -> F64 {
     2.0 * min(min(s[i - 1], s[i]), parabola / 2.0)
   })
 
-  inside = (depth * 1000.0).round().clamp(x[0], x[n])
-  i = x[..n].count(start => start <= inside) - 1
+  i = x[..n].count(start => start <= depth) - 1
   a = (slopes[i] + slopes[i + 1] - 2.0 * s[i]) / (h[i] * h[i])
   b = (3.0 * s[i] - 2.0 * slopes[i] - slopes[i + 1]) / h[i]
-  t = inside - x[i]
-  (a * t * t * t + b * t * t + slopes[i] * t + y[i]) / 1000.0
+  t = depth - x[i]
+  a * t * t * t + b * t * t + slopes[i] * t + y[i]
 }
 
 test "the curve is within a milliliter of Steffen's, for tables of every size" (
@@ -78,113 +46,149 @@ test "the curve is within a milliliter of Steffen's, for tables of every size" (
     depth = depots.draw_depth(edit rng, curve.entries)
 
     // Rounding the height moves it by up to 0.5 ml, and rounding the handles by up to 0.375 ml.
-    expect (F64(curve.volume_at(depth)) - steffen_liters(curve.entries, F64(depth))).abs() < 0.00088
+    expected = steffen_volume(curve.entries, F64(depth.units))
+    expect (F64(curve.volume_at(depth).units) - expected).abs() < 0.88
   }
 }
 
-fn Model.volume(self, depth: F64) -> F64 { steffen_liters(curve_through(@points()).entries, depth) }
+// These are in picoliters.
+data Reading { amount: i128, uncertainty: i128 }
+const tenth = 100_000_000_000
 
-data Reading { liters: F64, uncertainty: F64 }
-
-fn Model.corrected(self, liters: F64, temperature: F64) -> F64 {
-  liters * (1.0 - F64(@expansion_per_10000) / 10_000.0 * (temperature - F64(@reference)))
+fn corrected(tank: Tank, milliliters: Int, hundredths: Int) -> i128 {
+  warming = hundredths - tank.correction.reference.units
+  i128(milliliters) * 1_000_000_000 - i128(milliliters) * tank.correction.expansion.units * warming
 }
 
 // Tries every pairing of a volume's errors with the thermometer's.
-fn Model.reading(self, volume: F64, extremes: [F64], temperature: F64) -> Reading {
-  liters = @corrected(volume, temperature)
-  var uncertainty = 0.0
+fn reading(tank: Tank, volume: Int, extremes: [Int], temperature: Int) -> Reading {
+  amount = corrected(tank, volume, temperature)
+  var uncertainty: i128 = 0
   for extreme in extremes {
-    for sign in [-1.0, 1.0] {
-      worst = @corrected(extreme, temperature + sign * F64(@thermometer) / 10.0)
-      uncertainty = max(uncertainty, (worst - liters).abs())
+    for sign in [-1, 1] {
+      worst = corrected(tank, extreme, temperature + sign * tank.tolerances.thermometer.units)
+      uncertainty = max(uncertainty, (worst - amount).abs())
     }
   }
 
-  Reading { liters, uncertainty }
+  Reading { amount, uncertainty }
 }
 
-fn Model.stock(self, dip: Dip) -> Reading {
-  depth = F64(dip.depth)
-  extremes = [@volume(depth - F64(@dipstick)), @volume(depth + F64(@dipstick))]
-  @reading(@volume(depth), extremes, F64(dip.temperature))
+fn stock(tank: Tank, dip: Dip) -> Reading {
+  entries = tank.curve.entries
+  volumes = [-1, 0, 1].map(sign => {
+    depth = dip.depth.units + sign * tank.tolerances.dipstick.units
+    inside = depth.clamp(entries[0].depth.units, entries[entries.size - 1].depth.units)
+    tank.curve.volume_at(Millimeters.units(inside)).units
+  })
+
+  reading(tank, volumes[1], volumes, dip.temperature.units)
 }
 
-fn Model.moved(self, movements: [Movement], meter: Int, from: Moment, to: Moment) -> Reading {
-  var total = Reading { liters: 0.0, uncertainty: 0.0 }
+fn moved(tank: Tank, movements: [Movement], meter: Int, from: Moment, to: Moment) -> Reading {
+  var total = Reading { amount: 0, uncertainty: 0 }
   for movement in movements {
     if movement.time <= from or movement.time > to { continue }
-    volume = F64(movement.volume)
-    error = volume * F64(meter) / 1000.0
-    one = @reading(volume, [volume - error, volume + error], F64(movement.temperature))
-    total.liters += one.liters
+    volume = movement.volume.units
+    error = volume * meter / 100_000 + Int(volume * meter % 100_000 > 0)
+    one = reading(tank, volume, [volume - error, volume + error], movement.temperature.units)
+    total.amount += one.amount
     total.uncertainty += one.uncertainty
   }
 
   total
 }
 
-fn Model.tank(self) -> Tank {
-  Tank {
-    curve: curve_through(@points()),
-    correction: Correction {
-      expansion: units.PerDegree.units(@expansion_per_10000 * 1000),
-      reference: Degrees(@reference),
-    },
-    tolerances: Tolerances {
-      dipstick: Millimeters(@dipstick),
-      thermometer: Degrees.units(@thermometer * 10),
-      delivery_meter: units.Percent.units(@delivery_meter * 100),
-      sales_meter: units.Percent.units(@sales_meter * 100),
-    },
+// Widens the uncertainty a tenth at a time, until it reaches both ends of the reading's range.
+fn figure(exact: Reading) -> Figure {
+  liters = exact.amount / tenth + if exact.amount % tenth < tenth / 2 { 0 } else { 1 }
+  var uncertainty = exact.uncertainty / tenth
+  while (liters - uncertainty) * tenth > exact.amount - exact.uncertainty
+      or (liters + uncertainty) * tenth < exact.amount + exact.uncertainty {
+    uncertainty += 1
+  }
+
+  Figure {
+    liters: period.RoundedLiters.units(Int(liters)),
+    uncertainty: period.RoundedLiters.units(Int(uncertainty)),
   }
 }
 
-fn Model.dips(self, cases: [DipCase]) -> List<Dip> {
-  points = @points()
-  var time = Moment.epoch(), dips = List<Dip>()
-  for case in cases {
-    time += 1h * (1 + case.hours_later)
-    depth = Millimeters.units(points[points.size - 1].0 * case.fill)
-    dips.push(Dip { time, depth, temperature: Degrees(case.temperature) })
+pub data Row {
+  period: Period,
+  loss: period.RoundedLiters,
+  uncertainty: period.RoundedLiters,
+  verdict: Verdict,
+}
+
+fn expected_row(depot: Depot, first: Dip, second: Dip) -> Row {
+  tank = depot.tank
+  from = first.time
+  to = second.time
+  opening = figure(stock(tank, first))
+  delivered = figure(moved(tank, depot.deliveries, tank.tolerances.delivery_meter.units, from, to))
+  sold = figure(moved(tank, depot.sales, tank.tolerances.sales_meter.units, from, to))
+  closing = figure(stock(tank, second))
+  loss = (opening.liters - closing.liters) - (sold.liters - delivered.liters)
+  uncertainty = [opening, delivered, sold, closing].sum(one => one.uncertainty)
+  Row {
+    period: Period { from, to, opening, delivered, sold, closing },
+    loss,
+    uncertainty,
+    verdict: if loss.abs() <= uncertainty { :ok } else if loss > 0 { :leak } else { :gain },
+  }
+}
+
+pub fn expected_rows(depot: Depot) -> List<Row> {
+  List.filled_by(depot.dips.size - 1, i => expected_row(depot, depot.dips[i], depot.dips[i + 1]))
+}
+
+pub fn left_out(rows: [Row], movements: [Movement]) -> Int {
+  movements.count(movement => not rows.any(row => row.period.from < movement.time <= row.period.to))
+}
+
+// Compares all of the program's report with the model's, and returns the first period's verdict.
+fn compare(depot: Depot) -> Verdict {
+  report = Report(depot.tank, depot.dips, depot.deliveries, depot.sales)
+  rows = expected_rows(depot)
+  expect report.periods.map(found => Row {
+    period: found,
+    loss: found.loss(),
+    uncertainty: found.uncertainty(),
+    verdict: found.verdict(),
+  }) == rows
+
+  expect report.uncounted_deliveries == left_out(rows, depot.deliveries)
+  expect report.uncounted_sales == left_out(rows, depot.sales)
+  rows[0].verdict
+}
+
+test "every figure and verdict is exactly a plain model's" (scale: Scale, seed: u64) {
+  _ = compare(depots.draw_depot(scale, seed))
+}
+
+// Adds a delivery to the first period, or a sale if the milliliters are negative.
+fn with_extra(take depot: Depot, milliliters: Int) -> Depot {
+  extra = Movement {
+    time: depot.dips[1].time,
+    volume: Liters.units(milliliters.abs()),
+    temperature: depot.tank.correction.reference,
   }
 
-  dips
+  if milliliters > 0 { depot.deliveries.push(extra) } else { depot.sales.push(extra) }
+  depot
 }
 
-fn movements(cases: [MovementCase]) -> List<Movement> {
-  cases.map(case => Movement {
-    time: Moment.epoch() + 1h * case.hour,
-    volume: Liters(case.liters),
-    temperature: Degrees(case.temperature),
-  })
-}
-
-test "the loss and the uncertainty match a plain model" (
-  model: Model,
-  first_dips: [DipCase; 2],
-  later_dips: List<DipCase>,
-  delivery_cases: List<MovementCase>,
-  sale_cases: List<MovementCase>,
-) {
-  dips = model.dips(copy first_dips[..] + later_dips)
-  deliveries = movements(delivery_cases)
-  sales = movements(sale_cases)
-  periods = reconcile.periods(model.tank(), dips, deliveries, sales)
-  expect periods.size == dips.size - 1
-
-  for i, period in periods {
-    opening = model.stock(dips[i])
-    closing = model.stock(dips[i + 1])
-    delivered = model.moved(deliveries, model.delivery_meter, dips[i].time, dips[i + 1].time)
-    sold = model.moved(sales, model.sales_meter, dips[i].time, dips[i + 1].time)
-    loss = opening.liters + delivered.liters - sold.liters - closing.liters
-    uncertainty =
-      opening.uncertainty + delivered.uncertainty + sold.uncertainty + closing.uncertainty
-
-    // Each of the four figures is rounded by up to 0.05, and its uncertainty grows by up to 0.15.
-    // The last 0.005 is for the curve's rounding to a milliliter.
-    expect (F64(period.loss()) - loss).abs() <= 0.205
-    expect -0.005 <= F64(period.uncertainty()) - uncertainty <= 0.605
+// A drawn loss is seldom near its uncertainty, so this closes in on where the verdict changes.
+test "the verdict changes at the same milliliter as the model's" (seed: u64, is_tiny: Bool) {
+  var depot = depots.draw_depot(if is_tiny { :tiny } else { :usual }, seed)
+  depot.dips.truncate(2)
+  for alarm in [Verdict.gain, :leak] {
+    var quiet = 1_000_000_000_000 * if alarm == :gain { 1 } else { -1 }, loud = -quiet
+    expect compare(with_extra(depot, loud)) == alarm
+    while (loud - quiet).abs() > 1 {
+      middle = (loud + quiet) / 2
+      if compare(with_extra(depot, middle)) == alarm { loud = middle } else { quiet = middle }
+    }
   }
 }
