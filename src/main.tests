@@ -1,5 +1,9 @@
 // These tests run the real main on a simulated machine.
+import time
 import server/scenarios { CommandResult, run_command, start_command, write_file }
+import ./depots { Depot, Scale }
+import ./model { Row }
+import ./tank { Movement }
 
 const files = "--table table.csv --dips dips.csv --deliveries deliveries.csv --sales sales.csv"
 const tolerances = "--dipstick 1 --thermometer 0.1 --delivery-meter 0.5 --sales-meter 0.2"
@@ -138,5 +142,77 @@ test "a reader that goes away ends the tool with 141" with scenarios {
     process = start_command(arguments)
     process.close_output()
     expect process.wait_for_exit(1m) == 141
+  })
+}
+
+fn stamp(moment: Moment) -> Text { time.format(moment).trim_suffix("Z") }
+
+fn movements_file(movements: [Movement]) -> Text {
+  rows = movements.map(one => "{one.temperature},{stamp(one.time)},{one.volume}\n")
+  "temperature_c,time,liters\n{rows.join("")}"
+}
+
+fn run_on(depot: Depot) -> CommandResult {
+  entries = depot.tank.curve.entries.map(entry => "{entry.depth},{entry.volume}\n")
+  write_file("table.csv", "depth_mm,liters\n{entries.join("")}")
+  write_dips(depot.dips.map(dip => "{stamp(dip.time)},{dip.depth},{dip.temperature}\n").join(""))
+  write_file("deliveries.csv", movements_file(depot.deliveries))
+  write_file("sales.csv", movements_file(depot.sales))
+  correction = depot.tank.correction
+  limits = depot.tank.tolerances
+  run_command(
+    "{files} --expansion {correction.expansion} --reference {correction.reference}"
+      + " --dipstick {limits.dipstick} --thermometer {limits.thermometer}"
+      + " --delivery-meter {limits.delivery_meter} --sales-meter {limits.sales_meter}"
+  )
+}
+
+fn printed_time(moment: Moment) -> Text {
+  full = stamp(moment).replace("T", " ").trim_suffix(".000")
+  if moment.ms() % 60_000 == 0 { full.trim_suffix(":00") } else { full }
+}
+
+fn printed_row(row: Row) -> Text {
+  period = row.period
+  verdict = if row.verdict == :ok { Text("ok") } else { row.verdict.name.upper_ascii() }
+  "{printed_time(period.from)} {printed_time(period.to)} {period.opening.liters}"
+    + " {period.delivered.liters} {period.sold.liters} {period.closing.liters}"
+    + " {row.loss} {row.uncertainty} {verdict}"
+}
+
+// Returns the report's lines below its headings, with one space between words.
+fn expected_lines(depot: Depot, rows: [Row]) -> List<Text> {
+  leaks = rows.count(row => row.verdict == :leak)
+  gains = rows.count(row => row.verdict == :gain)
+  total = rows.size.with_noun("period")
+  var lines = rows.map(printed_row)
+  lines.push("")
+  lines.push(
+    if leaks > 0 { "Leak flagged in {leaks} of {total}." } else { "No leak flagged in {total}." }
+  )
+  if gains > 0 { lines.push("Unexplained gain in {gains} of {total}.") }
+
+  deliveries = model.left_out(rows, depot.deliveries)
+  sales = model.left_out(rows, depot.sales)
+  if deliveries + sales > 0 {
+    lines.push(
+      "Not counted, because they fall outside every period:"
+        + " {deliveries.with_noun("delivery", "deliveries")} and {sales.with_noun("sale")}."
+    )
+  }
+
+  lines
+}
+
+test "from files to report, the command agrees with the model" (scale: Scale, seed: u64)
+    with scenarios {
+  depot = depots.draw_depot(scale, seed)
+  rows = model.expected_rows(depot)
+  with_depot(() => {
+    result = run_on(depot)
+    expect result.stderr == ""
+    expect result.stdout.lines()[3..].map(line => line.words().list().join(" "))
+      == expected_lines(depot, rows)
+    expect result.exit_code == if rows.any(row => row.verdict == :leak) { 1 } else { 0 }
   })
 }
