@@ -71,8 +71,19 @@ pub fn read_movements(text: Str) -> List<Movement> {
 }
 
 fn read_rows<T: csv.Csv + Owned>(text: Str) -> Numbered<T> {
-  decode_rows<T>(text) catch e { fail Refusal { message: "{e}" } }
+  tidied = empty_blank_lines(text)
+  contents: Str = if tidied is some(changed) { changed } else { text }
+  decode_rows<T>(contents) catch e { fail Refusal { message: "{e}" } }
 }
+
+// The CSV reader skips a blank line only if it's empty. Returns none if there's nothing to change,
+// so that a large file isn't copied.
+fn empty_blank_lines(text: Str) -> Text? {
+  if not text.split('\n').any(is_only_spaces) { return none }
+  text.split('\n').map(line => if is_only_spaces(line) { "" } else { line }).join("\n")
+}
+
+fn is_only_spaces(line: Str) -> Bool { line.is_blank() and line != "" and line != "\r" }
 
 fn decode_rows<T: csv.Csv + Owned>(text: Str) -> Numbered<T> {
   var reader = csv.named_reader(text, ',')

@@ -27,6 +27,13 @@ test "a spreadsheet's export is read, with its columns in any order and some to 
   expect found.lines == [2]
 }
 
+test "a line with only spaces is blank, and later lines keep their numbers" {
+  blank = each("\n", "\r\n", "  \n", " \t\r\n")
+  text = "{blank}{dips_header}{blank}2027-01-05 06:00,7,15\n{blank}2027-01-06 06:00,8,15\n{blank} "
+  expect read_dips(text).rows.map(dip => dip.depth) == [7, 8]
+  expect read_dips(text).lines == [4, 6]
+}
+
 test "a file with only its header has no movements" {
   expect read_movements(movements_header).is_empty()
 }
