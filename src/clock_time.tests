@@ -7,6 +7,10 @@ test "a time has a space or a T, and its seconds are only shown if it has some" 
   expect reprinted("9999-12-31 23:59:00.250") == "9999-12-31 23:59:00.250"
 }
 
+test "a time is kept to the millisecond" {
+  expect reprinted("2027-01-05 06:30:00.001999") == "2027-01-05 06:30:00.001"
+}
+
 test "a time that's partial, impossible or in a zone is refused" {
   text =
     each("", "2027-01-05", "06:30", "2027-02-30 06:30", "2027-01-05 24:00", "2027-01-05T06:30Z")

@@ -137,6 +137,33 @@ test "no tolerance is assumed, and an expansion in percent is refused" with scen
   })
 }
 
+// Each has a value at the end of its range, one just past it, and one with a place too many.
+table Limit      | option: Str        | furthest: Str | too_far: Str | too_fine: Str {
+  expansion      | "--expansion"      | "0.004"       | "0.0040001"  | "0.00084001"
+  reference      | "--reference"      | "50"          | "50.01"      | "15.001"
+  dipstick       | "--dipstick"       | "100000"      | "100000.001" | "1.0001"
+  thermometer    | "--thermometer"    | "20"          | "20.01"      | "0.101"
+  delivery_meter | "--delivery-meter" | "100"         | "100.001"    | "0.5001"
+  sales_meter    | "--sales-meter"    | "100"         | "100.001"    | "0.2001"
+}
+
+fn run_with(changed: Limit, value: Str) -> CommandResult {
+  options = Limit.all.map(limit => "{limit.option}={if limit == changed { value } else { "0" }}")
+  run_command("{files} {options.join(" ")}")
+}
+
+test "an option that's negative, too large or too fine is refused, and never rounded"
+    with scenarios {
+  limit = each(Limit.all)
+  with_depot(() => {
+    expect run_with(limit, limit.furthest).exit_code == 0
+    for value in ["-0.01", limit.too_far, limit.too_fine] {
+      result = run_with(limit, value)
+      expect result.exit_code == 2 and result.stdout == "" and result.stderr.contains(limit.option)
+    }
+  })
+}
+
 test "a reader that goes away ends the tool with 141" with scenarios {
   with_depot(() => {
     process = start_command(arguments)

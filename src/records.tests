@@ -38,6 +38,10 @@ test "a file with only its header has no movements" {
   expect read_movements(movements_header).is_empty()
 }
 
+test "two identical rows are two movements" {
+  expect read_movements(movements_header + "2027-01-05 06:00,40,15\n".repeat(2)).size == 2
+}
+
 test "a file that's empty, has no header or is of another kind is refused" {
   text = each("", "2027-01-05 06:00,40,15\n", dips_header)
   expect refusal_of(() => read_movements(text))
@@ -50,6 +54,8 @@ table BadRow | row: Str                      | problem: Str {
   quoted     | `2027-01-05 06:00,"1,200",15` | "liters: must be a number with at most 3 decimal places"
   split      | "2027-01-05 06:00,1,200,15"   | "a row has a different number of cells than the header"
   kelvin     | "2027-01-05 06:00,1,288"      | "temperature_c: must be from -100 to 200"
+  too_exact  | "2027-01-05 06:00,1,15.001"   | "temperature_c: must be a number with at most 2 decimal places"
+  no_liters  | "2027-01-05 06:00,,15"        | "liters: is empty, but must be a number with at most 3 decimal places"
   no_clock   | "2027-01-05,1,15"             | "time: must be a date and time such as 2027-01-05 06:30"
 }
 
@@ -57,6 +63,11 @@ test "one bad row refuses the file" {
   bad = each(BadRow.all)
   expect refusal_of(() => read_movements("{movements_header}2027-01-05 05:00,1,15\n{bad.row}\n"))
     == "{bad.problem}, on line 3"
+}
+
+test "a space outside a cell's quotes refuses the file" {
+  expect refusal_of(() => read_movements(movements_header + `2027-01-05 06:00, "1",15`))
+    .starts_with("an unquoted cell contains a quote, on line 2")
 }
 
 test "a damaged file is read or refused, and never panics" (position: u16, new_byte: u8?) {
