@@ -17,10 +17,17 @@
 5. A tank that lost nothing raises no alarm, however cold the night, as long as the instruments are
    as good as I said they are.
 6. Every delivery and sale between the first dip and the last is counted once, in its own period.
+   Each of the others is counted in the report's "Not counted" line.
+7. The uncertainty is the one that README.md documents, and no larger, so that it hides no more of a
+   leak than it has to.
+8. A gain is reported when it exceeds the combined uncertainty, and only then. So a tank that gained
+   nothing never gets `GAIN`, as long as the instruments are as good as I said they are.
 
 ## Other rules that a user would notice
 - Two identical rows in the deliveries or the sales are two movements, and both count.
 - A number with too many decimal places is refused, and never rounded. The expansion may have seven,
   and a meter's tolerance three.
-- Column names may be in any case. Blank lines, and spaces around a cell, are ignored.
+- A time is kept to the millisecond, and any finer digits are dropped.
+- Column names may be in any case. Blank lines, even with spaces or tabs, and spaces around a cell,
+  are ignored. But a space outside a quoted cell's quotes refuses the file.
 - A file with nothing in it is refused, because a failed export mustn't read as "no sales".

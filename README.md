@@ -71,7 +71,7 @@ columns are ignored. example/ has one of each.
 
 ## How it's worked out
 
-**The curve** is Steffen's monotone cubic interpolation, to the nearest milliliter. Its slope at an
+**The curve** is Steffen's monotone cubic interpolation, to within a milliliter. Its slope at an
 entry is that of the parabola through the nearest three entries, limited so that it never overshoots.
 
 **The correction** is volume × (1 − expansion × (temperature − reference)).
@@ -85,8 +85,8 @@ entry is that of the parabola through the nearest three entries, limited so that
    thermometer. The reading's uncertainty is the distance to whichever of those is further from it.
 3. A period's uncertainty is the sum for its two dips and all its deliveries and sales. No error is
    assumed to cancel another, since a meter that reads high does so all day.
-4. Opening, delivered, sold and closing are each rounded to 0.1 liter, and their uncertainties are
-   rounded up to cover that. The verdict goes by the printed figures.
+4. Opening, delivered, sold and closing are each rounded to 0.1 liter, with halves going up, and
+   their uncertainties are rounded up to cover that. The verdict goes by the printed figures.
 
 So a leak that's smaller than the uncertainty can go unflagged day after day. To look for a slow
 one, run again with only the first and last dips. The curve and the correction are taken as exact,
@@ -96,17 +96,41 @@ so if your table is coarse or old, raise `--dipstick` to allow for it.
 
 Proved, for all inputs in the ranges above:
 
-- The curve passes through every table entry.
-- A deeper dip never gives less fuel, on the curve or after correcting at the same temperature.
+- The curve passes through every table entry, so a dip at an entry's depth and the reference
+  temperature gives exactly that entry's volume, before it's rounded for the report.
+- A deeper dip never gives less fuel: on the curve, after correcting at the same temperature, or
+  after rounding.
 - A table is accepted exactly when it follows its rule above, and so are the dips. So a dip outside
   the table is always refused.
 - Each period counts just the deliveries and sales after its opening dip, up to its closing dip.
-- The verdict is a leak exactly when the period's loss is greater than its uncertainty.
-- If the curve and the correction describe your tank and fuel, the true level is within the table,
-  and every reading is within its tolerance, then the true loss is within the uncertainty of the
-  period's loss. So a tank that lost nothing is never flagged, whatever the temperatures, and one
-  that lost more than twice the uncertainty always is.
+  Each one is either in exactly one period or in the report's "Not counted" line, and never both.
+- Each reading's uncertainty is exactly what steps 1 and 2 give. It's no wider than it has to be,
+  since an instrument that's within tolerance can be off by that much (for a meter, to within 2 ml).
+- A period's uncertainty is at least the sum in step 3, and less than 0.6 liters above it.
+- The verdict is `LEAK` exactly when the loss is greater than the uncertainty, and `GAIN` exactly
+  when the gain is.
+- If every reading is within its tolerance, the true loss is within the uncertainty of the period's
+  loss. So whatever the temperatures, a tank that lost nothing never gets `LEAK`, and one that gained
+  nothing never gets `GAIN`. A true loss or gain always gets its verdict if it's more than twice the
+  period's uncertainty, or more than twice the sum in step 3 plus 0.8 liters.
+- Once the report is written, the exit code is 1 if a period has a leak, and 0 if none has. A
+  refused file gives 2 and no report, and a failure to write gives 3.
 
-Only tested: that the curve is smooth and follows Steffen's method, that the uncertainty is no
-larger than described (against a separate model in floating point), the `GAIN` verdict, reading the
-files and options, printing the report, and the exit codes. A million sales take under a second.
+Where the proofs stop:
+
+- What's said of the true loss supposes that the curve and the correction describe your tank and
+  fuel, and that the true level is within the table. True values are taken to be whole micrometers,
+  milliliters and hundredths of a degree.
+- They start from the numbers as they were read, and end at each period's figures and verdict.
+  Of the report's text, only the "Not counted" line is proved.
+- They say nothing of a run that crashes. A period's totals are checked for overflow at run time,
+  and it would take over a hundred million rows of the largest size to stop the program that way.
+
+Only tested:
+
+- The curve is within a milliliter of Steffen's, on drawn tables of every size, and has no corners.
+- Reading the files and options, which file is used for what, and laying out the report. The whole
+  command is run on drawn files, and each figure, each verdict and the exit code have to match a
+  separate model exactly. Another test finds the milliliter at which that model's verdict changes,
+  and checks both sides of it.
+- A million sales over 3,000 periods give the right losses. They take under a second.
