@@ -95,17 +95,7 @@ proof fn periods_share_out(dips: [Dip], movements: [Movement], last: Int) {
   claim range_list(0, last).sum(i => between(dips[i], dips[i + 1], movements).size)
     == between(dips[0], dips[last], movements).size
 
-  if last > 0 {
-    periods_share_out(dips, movements, last - 1)
-    spans_join(dips[0], dips[last - 1], dips[last], movements)
-  }
-}
-
-proof fn spans_join(first: Dip, middle: Dip, last: Dip, movements: [Movement]) {
-  require first.time <= middle.time <= last.time
-
-  claim between(first, middle, movements).size + between(middle, last, movements).size
-    == between(first, last, movements).size
+  if last > 0 { periods_share_out(dips, movements, last - 1) }
 }
 
 // Dips that are out of order aren't sorted, since a mistyped date would then look like a leak.

@@ -182,6 +182,4 @@ pub proof fn dip_at_an_entry_gives_its_volume(tank: Tank, dip: Dip, index: Int) 
   require dip.temperature == tank.correction.reference
 
   claim tank.stock(dip).amount == tank.curve.entries[index].volume.units * picoliters_per_milliliter
-
-  curve.passes_through_every_entry(tank.curve, index)
 }
