@@ -33,7 +33,7 @@ A period runs from one dip to the next, and its loss is opening + delivered − 
 | `GAIN` | The gain is greater than the uncertainty. Look for water or an unrecorded delivery. |
 
 It exits with 0 if no leak is flagged, 1 if one is, 2 if an option or a file is refused, and 3 if
-the report couldn't be written.
+the report couldn't be written. If it's piped to a program that stops reading, it exits with 141.
 
 ## Options
 
@@ -114,7 +114,7 @@ Proved, for all inputs in the ranges above:
   nothing never gets `GAIN`. A true loss or gain always gets its verdict if it's more than twice the
   period's uncertainty, or more than twice the sum in step 3 plus 0.8 liters.
 - Once the report is written, the exit code is 1 if a period has a leak, and 0 if none has. A
-  refused file gives 2 and no report, and a failure to write gives 3.
+  refused file gives 2 and no report, and any failure to write but a closed pipe gives 3.
 
 Where the proofs stop:
 
@@ -128,7 +128,8 @@ Where the proofs stop:
 
 Only tested:
 
-- The curve is within a milliliter of Steffen's, on drawn tables of every size, and has no corners.
+- The curve is within a milliliter of Steffen's, on drawn tables of every size. On a cylinder's
+  table, it has no corners.
 - Reading the files and options, which file is used for what, and laying out the report. The whole
   command is run on drawn files, and each figure, each verdict and the exit code have to match a
   separate model exactly. Another test finds the milliliter at which that model's verdict changes,
