@@ -164,6 +164,18 @@ test "an option that's negative, too large or too fine is refused, and never rou
   })
 }
 
+test "an option that's given twice is refused, so that neither value is dropped" with scenarios {
+  again = each(
+    ["--sales sales.csv", "--deliveries deliveries.csv", "--dips dips.csv", "--table table.csv"]
+      + Limit.all.map(limit => "{limit.option} 0")
+  )
+  with_depot(() => {
+    result = run_command("{arguments} --reference 15 {again}")
+    expect result.exit_code == 2 and result.stdout == ""
+    expect result.stderr.contains(again.cut(' ').0)
+  })
+}
+
 test "a reader that goes away ends the tool with 141" with scenarios {
   with_depot(() => {
     process = start_command(arguments)
