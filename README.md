@@ -37,8 +37,9 @@ the report couldn't be written. If it's piped to a program that stops reading, i
 
 ## Options
 
-All but `--reference` are required. Give each tolerance as the most that a reading can be off by,
-either way, including what's lost by reading to the nearest mark.
+All but `--reference` are required, and none can be given twice, so put all your sales in one file.
+Give each tolerance as the most that a reading can be off by, either way, including what's lost by
+reading to the nearest mark.
 
 | Option | Meaning | Range |
 |-|-|-|

@@ -112,7 +112,8 @@ fn main() -> u8 {
 
   claim if reconcile_files failed _ { result == 2 and io.printed() == [] }
 
-  options = cli.read<Options>("tankdip") catch e { return cli.report(e) }
+  // Keeping just the last of two sales files would make the first one's sales look like a leak.
+  options = cli.read<Options>("tankdip", reject_repeats: true) catch e { return cli.report(e) }
   report = reconcile_files(options) catch refusal { return stop(:refused, refusal.message) }
   io.with_stdout(print => print(report.render())) catch e {
     return stop(:output_lost, "the report is incomplete: {e}")
