@@ -65,6 +65,17 @@ test "one bad row refuses the file" {
     == "{bad.problem}, on line 3"
 }
 
+test "ditto marks can't make a row disappear" {
+  text = """
+    time,liters,temperature_c,by
+    2027-01-04 16:00,100,15,Ann
+    2027-01-04 17:00,100,15,"
+    2027-01-04 18:00,100,15,"
+    """
+  expect refusal_of(() => read_movements(text))
+    == "a quoted cell runs past the end of its line and may hide a row, on line 3"
+}
+
 test "a space outside a cell's quotes refuses the file" {
   expect refusal_of(() => read_movements(movements_header + `2027-01-05 06:00, "1",15`))
     .starts_with("an unquoted cell contains a quote, on line 2")
