@@ -1,3 +1,5 @@
+import random
+
 const table_header = "depth_mm,liters\n"
 const dips_header = "time,depth_mm,temperature_c\n"
 const movements_header = "time,liters,temperature_c\n"
@@ -74,6 +76,44 @@ test "ditto marks can't make a row disappear" {
     """
   expect refusal_of(() => read_movements(text))
     == "a quoted cell runs past the end of its line and may hide a row, on line 3"
+}
+
+// What a spare column may hold, as a spreadsheet writes it, and with a person's stray quotes.
+const tidy_notes: List<Text> = ["", "Ann", `""`, `"2"" hose"`, `"Ann, Bo"`, "\"two\r\nlines\""]
+const stray_notes: List<Text> = [`"`, `"`, `"`, `"big`, `2"`]
+
+// Returns a file with spare columns at drawn places, whose rows have 1 liter, 2 liters and so on.
+fn file_with_notes(seed: u64, rows: Int, headings: [Text], notes: [Text]) -> Text {
+  var rng = random.new(seed)
+  var lines: List<List<Text>> = [["time", "liters", "temperature_c"]]
+  for liters in 1..=rows { lines.push(["2027-01-05 06:00", "{liters}", "15"]) }
+  for heading in headings {
+    column = rng.below(lines[0].size + 1)
+    lines[0].insert(column, heading)
+    for edit cells in lines[1..] { cells.insert(column, notes[rng.below(notes.size)]) }
+  }
+
+  lines.map(cells => cells.join(",")).join("\n")
+}
+
+fn has_every_row(movements: [Movement], rows: Int) -> Bool {
+  movements.map(movement => movement.volume) == List.filled_by(rows, i => Volume(i + 1))
+}
+
+test "whatever the spare columns hold, every row is read or the file is refused" (seed: u64) {
+  layouts: List<List<Text>> = [["by"], [`"by`], ["by", "note"], ["by", "note", "pump"]]
+  for headings in layouts {
+    for rows in 1..=4 {
+      text = file_with_notes(seed, rows, headings, tidy_notes + stray_notes)
+      movements = read_movements(text) catch _ { continue }
+      expect has_every_row(movements, rows)
+    }
+  }
+}
+
+test "spare columns that a spreadsheet wrote are ignored" (seed: u64) {
+  text = file_with_notes(seed, 4, ["by", "\"driver's\nnote\"", ""], tidy_notes)
+  expect has_every_row(read_movements(text), 4)
 }
 
 test "a space outside a cell's quotes refuses the file" {
