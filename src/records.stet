@@ -87,6 +87,7 @@ fn is_only_spaces(line: Str) -> Bool { line.is_blank() and line != "" and line !
 
 fn decode_rows<T: csv.Csv + Owned>(text: Str) -> Numbered<T> {
   var reader = csv.named_reader(text, ',')
+  check_is_one_row(reader.names, reader.line)
   reader.rename_columns(name => name.trim().lower_ascii())
 
   // Decoding only checks the header if there are rows, and an empty export isn't "no sales".
@@ -97,9 +98,20 @@ fn decode_rows<T: csv.Csv + Owned>(text: Str) -> Numbered<T> {
 
   var rows = List<T>(), lines = List<Int>()
   while reader.next() {
+    check_is_one_row(reader.row, reader.line)
     rows.push(reader.decode<T>(csv.RecordOptions { trim_cells: true }))
     lines.push(reader.line)
   }
 
   Numbered { rows, lines }
+}
+
+// Two stray quotes, such as ditto marks, make one cell of all that's between them. Rows that have
+// run together like that leave a line break and a whole row's commas inside their cells.
+fn check_is_one_row(cells: [Text], line: Int) {
+  if cells.any(cell => cell.has('\n')) and cells.sum(cell => cell.count(",")) >= cells.size - 1 {
+    fail Refusal {
+      message: "a quoted cell runs past the end of its line and may hide a row, on line {line}",
+    }
+  }
 }

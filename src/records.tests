@@ -78,6 +78,13 @@ test "ditto marks can't make a row disappear" {
     == "a quoted cell runs past the end of its line and may hide a row, on line 3"
 }
 
+test "a note can have a line break or a row's worth of commas, but not both" {
+  start = "time,liters,temperature_c,note\n2027-01-04 16:00,100,15,"
+  expect read_movements("{start}\"a,b,c,d\"").size == 1
+  expect read_movements("{start}\"a,b,\nc\"").size == 1
+  expect refusal_of(() => read_movements("{start}\"a,b,\nc,d\"")).contains("may hide a row")
+}
+
 // What a spare column may hold, as a spreadsheet writes it, and with a person's stray quotes.
 const tidy_notes: List<Text> = ["", "Ann", `""`, `"2"" hose"`, `"Ann, Bo"`, "\"two\r\nlines\""]
 const stray_notes: List<Text> = [`"`, `"`, `"`, `"big`, `2"`]
