@@ -29,6 +29,11 @@ test "a spreadsheet's export is read, with its columns in any order and some to 
   expect found.lines == [2]
 }
 
+test "spare columns may have the same name" {
+  text = "time,liters,unit,temperature_c,unit\n2027-01-05 06:00,40,L,15,C\n"
+  expect read_movements(text).map(movement => movement.volume) == [40]
+}
+
 test "a line with only spaces is blank, and later lines keep their numbers" {
   blank = each("\n", "\r\n", "  \n", " \t\r\n")
   text = "{blank}{dips_header}{blank}2027-01-05 06:00,7,15\n{blank}2027-01-06 06:00,8,15\n{blank} "
