@@ -34,6 +34,27 @@ test "spare columns may have the same name" {
   expect read_movements(text).map(movement => movement.volume) == [40]
 }
 
+test "a header is accepted exactly when it names each needed column once" (seed: u64) {
+  var rng = random.new(seed)
+  needed: List<(Text, Text)> = [
+    ("time", "1970-01-01 00:00"),
+    ("liters", "40"),
+    ("temperature_c", "15"),
+  ]
+
+  spare: List<(Text, Text)> = [("unit", "L"), ("note", "7"), ("", "")]
+  var columns = needed + List.filled_by(rng.below(5), _ => (spare + needed + spare)[rng.below(9)])
+  rng.shuffle(edit columns)
+  if rng.below(4) == 0 { _ = columns.pop() }
+  header = columns.map(((name, _)) => [name, name.upper_ascii(), `" ` + name + ` "`][rng.below(3)])
+  text = "{header.join(",")}\n{columns.map(((_, cell)) => cell).join(",")}\n"
+  if needed.all(column => columns.count(other => other == column) == 1) {
+    expect read_movements(text) == [Movement { time: Moment.epoch(), volume: 40, temperature: 15 }]
+  } else {
+    expect read_movements(text) fails Refusal { .. }
+  }
+}
+
 test "a line with only spaces is blank, and later lines keep their numbers" {
   blank = each("\n", "\r\n", "  \n", " \t\r\n")
   text = "{blank}{dips_header}{blank}2027-01-05 06:00,7,15\n{blank}2027-01-06 06:00,8,15\n{blank} "
