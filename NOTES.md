@@ -30,6 +30,7 @@
 - A time is kept to the millisecond, and any finer digits are dropped.
 - Column names may be in any case. Blank lines, even with spaces or tabs, and spaces around a cell,
   are ignored. But a space outside a quoted cell's quotes refuses the file.
+- A needed column that's named twice refuses the file. Other columns may share a name.
 - A quoted cell may have a line break, unless its row's cells also hold as many commas as separate
   them. That refuses the file, since it's what stray quotes such as ditto marks make of two rows.
 - A file with nothing in it is refused, because a failed export mustn't read as "no sales".

@@ -1,6 +1,7 @@
 // Reads the CSV files. A file with one bad row is refused whole, since a sale that was skipped
 // would look like a leak.
 import csv
+import system
 import ./clock_time { ClockTime }
 import ./curve { Curve, Entry }
 import ./reconcile { DipProblem }
@@ -71,39 +72,66 @@ pub fn read_movements(text: Str) -> List<Movement> {
 }
 
 fn read_rows<T: csv.Csv + Owned>(text: Str) -> Numbered<T> {
-  tidied = empty_blank_lines(text)
-  contents: Str = if tidied is some(changed) { changed } else { text }
-  decode_rows<T>(contents) catch e { fail Refusal { message: "{e}" } }
+  decode_rows<T>(text.lines()) catch e { fail Refusal { message: "{e}" } }
 }
 
-// The CSV reader skips a blank line only if it's empty. Returns none if there's nothing to change,
-// so that a large file isn't copied.
-fn empty_blank_lines(text: Str) -> Text? {
-  if not text.split('\n').any(is_only_spaces) { return none }
-  text.split('\n').map(line => if is_only_spaces(line) { "" } else { line }).join("\n")
-}
+fn decode_rows<T: csv.Csv + Owned>(lines: [Str]) -> Numbered<T> {
+  var reader = csv.named_line_reader_with(csv.Options {
+    header_rules: csv.HeaderRules { duplicate_names: :first },
+    max_row_bytes: system.no_limit,
+  })
 
-fn is_only_spaces(line: Str) -> Bool { line.is_blank() and line != "" and line != "\r" }
+  var header_end = 0
+  while reader.names.is_empty() and header_end < lines.size {
+    _ = add_line(edit reader, lines[header_end].lower_ascii())
+    header_end += 1
+  }
 
-fn decode_rows<T: csv.Csv + Owned>(text: Str) -> Numbered<T> {
-  var reader = csv.named_reader(text, ',')
+  check_quote_is_closed(edit reader)
   check_is_one_row(reader.names, reader.line)
-  reader.rename_columns(name => name.trim().lower_ascii())
+  check_columns(reader.names, csv.column_names<T>())
 
-  // Decoding only checks the header if there are rows, and an empty export isn't "no sales".
-  columns = csv.column_names<T>()
-  if not columns.all(column => reader.names.has(column)) {
-    fail Refusal { message: "the first line must name the columns {columns.join(",")}" }
-  }
-
-  var rows = List<T>(), lines = List<Int>()
-  while reader.next() {
+  var found = Numbered<T> { rows: [], lines: [] }
+  for line in lines[header_end..] {
+    if not add_line(edit reader, line) { continue }
     check_is_one_row(reader.row, reader.line)
-    rows.push(reader.decode<T>(csv.RecordOptions { trim_cells: true }))
-    lines.push(reader.line)
+    row = reader.decode<T>(csv.RecordOptions { trim_cells: true }) catch e {
+      fail csv.RecordError { ..e, column: e.column.trim() }
+    }
+
+    found.rows.push(row)
+    found.lines.push(reader.line)
   }
 
-  Numbered { rows, lines }
+  check_quote_is_closed(edit reader)
+  found
+}
+
+// Returns true if the line completes a row.
+fn add_line(edit reader: csv.LineReader, line: Str) -> Bool {
+  // The reader skips a blank line only if it's empty.
+  match reader.add_line(if line.is_blank() { "" } else { line }) {
+    :row => true
+    :need_input => false
+    :invalid(kind) => fail csv.ParseError { line: reader.error_line(), kind }
+  }
+}
+
+fn check_quote_is_closed(edit reader: csv.LineReader) {
+  if reader.end() is :invalid(kind) { fail csv.ParseError { line: reader.error_line(), kind } }
+}
+
+const padding = ascii_set(" \t")  // This is what `trim_cells` drops.
+
+// Decoding only checks the header if there are rows, and an empty export isn't "no sales".
+fn check_columns(names: [Text], needed: [Text]) {
+  for column in needed {
+    match names.count(name => name.trim_chars(padding) == column) {
+      0 => fail Refusal { message: "the first line must name the columns {needed.join(",")}" }
+      1 => {}
+      else => fail Refusal { message: "the first line names the column {column} more than once" }
+    }
+  }
 }
 
 // Two stray quotes, such as ditto marks, make one cell of all that's between them. Rows that have

@@ -34,6 +34,11 @@ test "spare columns may have the same name" {
   expect read_movements(text).map(movement => movement.volume) == [40]
 }
 
+test "a needed column that's named twice is refused, since either could be meant" {
+  expect refusal_of(() => read_movements("time,liters,temperature_c, Liters\n"))
+    == "the first line names the column liters more than once"
+}
+
 test "a header is accepted exactly when it names each needed column once" (seed: u64) {
   var rng = random.new(seed)
   needed: List<(Text, Text)> = [
@@ -91,6 +96,18 @@ test "one bad row refuses the file" {
   bad = each(BadRow.all)
   expect refusal_of(() => read_movements("{movements_header}2027-01-05 05:00,1,15\n{bad.row}\n"))
     == "{bad.problem}, on line 3"
+}
+
+test "a faulty cell is named by its column, however the heading is typed" {
+  expect refusal_of(() => read_table("depth_mm, Liters\t\n0,-1\n"))
+    == "liters: must be from 0 to 1000000000, on line 2"
+}
+
+test "a quote that's never closed refuses the file, in the header or in the last row" {
+  expect refusal_of(() => read_table("depth_mm,liters,\"by\n0,0,\n5,9,\n"))
+    == "a quote isn't closed, on line 1"
+  expect refusal_of(() => read_table("depth_mm,liters,by\n0,0,\n5,9,\n6,10,\"\n"))
+    == "a quote isn't closed, on line 4"
 }
 
 test "ditto marks can't make a row disappear" {
