@@ -98,7 +98,7 @@ so if your table is coarse or old, raise `--dipstick` to allow for it.
 Proved, for all inputs in the ranges above:
 
 - The curve passes through every table entry, so a dip at an entry's depth and the reference
-  temperature gives exactly that entry's volume, before it's rounded for the report.
+  temperature gives exactly that entry's volume, which the report rounds to the nearest 0.1 liter.
 - A deeper dip never gives less fuel: on the curve, after correcting at the same temperature, or
   after rounding.
 - A table is accepted exactly when it follows its rule above, and so are the dips. So a dip outside
