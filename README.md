@@ -114,8 +114,10 @@ Proved, for all inputs in the ranges above:
   loss. So whatever the temperatures, a tank that lost nothing never gets `LEAK`, and one that gained
   nothing never gets `GAIN`. A true loss or gain always gets its verdict if it's more than twice the
   period's uncertainty, or more than twice the sum in step 3 plus 0.8 liters.
-- Once the report is written, the exit code is 1 if a period has a leak, and 0 if none has. A
-  refused file gives 2 and no report, and any failure to write but a closed pipe gives 3.
+- A report is made only if all four files were accepted, and each is used for what its option says.
+- Once the report is written, the exit code is 1 if a period has a leak, and 0 if none has. Apart
+  from `--help`, nothing else gives 0 or 1. A refused file gives 2 and no report, and any failure to
+  write the report but a closed pipe gives 3.
 
 Where the proofs stop:
 
@@ -131,8 +133,9 @@ Only tested:
 
 - The curve is within a milliliter of Steffen's, on drawn tables of every size. On a cylinder's
   table, it has no corners.
-- Reading the files and options, which file is used for what, and laying out the report. The whole
-  command is run on drawn files, and each figure, each verdict and the exit code have to match a
-  separate model exactly. Another test finds the milliliter at which that model's verdict changes,
-  and checks both sides of it.
+- Reading the files and options, and laying out the report, including the words for its verdicts.
+  The whole command is run on drawn files, and each figure, each verdict and the exit code have to
+  match a separate model exactly. Another test finds the milliliter at which that model's verdict
+  changes, and checks both sides of it.
+- Whatever a file's other columns hold, every row is read or the file is refused.
 - A million sales over 3,000 periods give the right losses. They take under a second.

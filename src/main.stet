@@ -3,9 +3,10 @@ import cli
 import io
 import system
 import ./correction { Correction }
-import ./records { Refusal }
+import ./curve { Curve }
+import ./records { Numbered, Refusal }
 import ./report { Report }
-import ./tank { Tank, Tolerances }
+import ./tank { Dip, Movement, Tank, Tolerances }
 import ./units {
   DipstickTolerance, Expansion, MeterTolerance, ReferenceTemperature, ThermometerTolerance,
 }
@@ -81,6 +82,20 @@ fn reconcile_files(options: Options) -> Report {
       and tank.tolerances.sales_meter == options.sales_meter
   }
 
+  // Each file is used for what its option says, and none is done without.
+  claim before Report.new(tank, dips, deliveries, sales) {
+    (any load<Curve>(file, _) returned curve { file == options.strapping and curve == tank.curve })
+      and (any load<Numbered<Dip>>(file, _) returned found {
+        file == options.dips and found.rows == dips
+      })
+      and (any load<List<Movement>>(file, _) returned found {
+        file == options.deliveries and found == deliveries
+      })
+      and (any load<List<Movement>>(file, _) returned found {
+        file == options.sales and found == sales
+      })
+  }
+
   curve = load(options.strapping, records.read_table)
   dips = load(options.dips, records.read_dips)
   deliveries = load(options.deliveries, records.read_movements)
@@ -97,9 +112,13 @@ fn stop(outcome: Outcome, message: Str) -> u8 {
 }
 
 fn main() -> u8 {
-  // A script can trust the exit code: 1 means a leak, and refused files never give 0.
+  // A script can trust the exit code: 1 means a leak, and 0 means a report that has none.
   claim if result == 1 {
     any reconcile_files(_) returned report { report.has_leak() }
+  }
+
+  claim if result == 0 {
+    any reconcile_files(_) returned report { not report.has_leak() }
   }
 
   claim every reconcile_files(_) returned report {
