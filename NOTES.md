@@ -7,7 +7,21 @@
 - **Is a delivery or sale at the very time of a dip before it or after it?** It counts as before,
   which suits a shift's sales total that is stamped with the time of the closing dip.
 - **Should the strapping table have an uncertainty of its own?** The spec names only the dipstick,
-  the thermometer and the meters, so the curve and the expansion coefficient are taken as exact.
+  the thermometer and the meters, so the curve is taken as exact. That can break rules 5 and 8 where
+  a table is coarse. example/table.csv is a cylinder's, and its curve is up to 27 liters out within
+  100 mm of either end. With README.md's options, filling that tank from 30 mm to 100 mm gives
+  `LEAK` though nothing was lost. The alternative is an option for the table's tolerance.
+- **What if the true level could be past an end of the table?** The dipstick's error is cut off at
+  the end, since the table says nothing beyond it. If the tank widens there, a dip at the end can be
+  a little further out than its uncertainty says, which can also break rules 5 and 8. The
+  alternative is to refuse a dip that's within the dipstick's tolerance of an end, against rule 3.
+- **Which formula does your expansion coefficient belong to?** The spec gives none. With
+  x = expansion × (temperature − reference), a volume is multiplied by 1 − x. The alternative is to
+  divide it by 1 + x. For 25,000 liters at 0.0012, they differ by 8 liters at 15 degrees from the
+  reference, and by 44 at 35 degrees, which is enough for a false `LEAK` if the other one is right.
+- **Do the depot's clocks go back in autumn?** Times have no zone, so in the hour that's repeated, a
+  sale can land on the wrong side of a dip and give `LEAK` and then `GAIN`. The alternative is to
+  accept an offset from UTC on each time.
 
 ## Rules that must always hold
 1. A deeper dip never gives less fuel.

@@ -34,6 +34,7 @@ A period runs from one dip to the next, and its loss is opening + delivered − 
 
 It exits with 0 if no leak is flagged, 1 if one is, 2 if an option or a file is refused, and 3 if
 the report couldn't be written. If it's piped to a program that stops reading, it exits with 141.
+A crash gives 101, or 102 if memory ran out.
 
 ## Options
 
@@ -61,11 +62,11 @@ columns are ignored. example/ has one of each.
 | `--deliveries`, `--sales` | `time,liters,temperature_c` | In any order. With none, give just the first line |
 
 - A time is written `2027-01-05 06:30`, with seconds or a `T` if you like, and no zone. Use the same
-  clock in every file.
+  clock in every file, and one that isn't put back for the winter.
 - A delivery or sale at the very time of a dip counts as before that dip. Any that fall outside
   every period aren't counted, and the report says how many there were.
 - Give the liters that the meter read, and the fuel's temperature there. If the meter corrects its
-  own readings, give the reference temperature.
+  own readings, give the temperature that it corrects them to, even if `--reference` is another.
 - Depths go up to 100,000 mm and volumes to a billion liters, with up to three decimal places.
   Temperatures go from −100 to 200 °C, with up to two.
 - One faulty row, such as a dip outside the table, refuses the whole run, and its line is named.
@@ -91,7 +92,9 @@ entry is that of the parabola through the nearest three entries, limited so that
 
 So a leak that's smaller than the uncertainty can go unflagged day after day. To look for a slow
 one, run again with only the first and last dips. The curve and the correction are taken as exact,
-so if your table is coarse or old, raise `--dipstick` to allow for it.
+so if your table is coarse or old, raise `--dipstick` to allow for it. That matters most in a round
+tank that's nearly empty or full: the example's curve is up to 27 liters out within 100 mm of either
+end, which is enough for a false alarm.
 
 ## What's proved, and what's only tested
 
