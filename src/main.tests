@@ -255,3 +255,32 @@ test "from files to report, the command agrees with the model" (scale: Scale, se
     expect result.exit_code == if rows.any(row => row.verdict == :leak) { 1 } else { 0 }
   })
 }
+
+const example_table: Str = embed "../example/table.csv"
+
+const example_options =
+  "--expansion 0.00084 --dipstick 2 --thermometer 0.5 --delivery-meter 0.3 --sales-meter 0.25"
+
+fn write_movements(file: Str, rows: Str) { write_file(file, "time,liters,temperature_c\n{rows}") }
+
+test "a curve that's off by no more than the table's tolerance raises no alarm" with scenarios {
+  with_depot(() => {
+    // The example's cylinder takes 430.4 liters between these depths, and its curve says 404.0.
+    write_file("table.csv", example_table)
+    write_dips("2027-01-04 06:00,30,15\n2027-01-05 06:00,100,15\n")
+    write_movements("deliveries.csv", "2027-01-04 09:00,430.6,15\n")
+    write_movements("sales.csv", "")
+    report = """
+      Liters at 15 °C
+
+      From              To                Opening  Delivered  Sold  Closing  Loss  Uncertainty  Verdict
+      2027-01-04 06:00  2027-01-05 06:00    112.0      430.6   0.0    516.0  26.6         85.2  ok
+
+      No leak flagged in 1 period.
+
+      """
+    expect first_finding(run_command("{files} {example_options}")) == "26.6 25.2 LEAK"
+    expect run_command("{files} {example_options} --table-tolerance 30")
+      == CommandResult { stdout: report }
+  })
+}
