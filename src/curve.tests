@@ -1,5 +1,5 @@
 import math { pi }
-import ./fixtures { curve_through }
+import ./fixtures { curve_through, cylinder_liters, strapped_cylinder }
 import ./units { Millimeters }
 
 test "a table has two entries or more, each deeper and no emptier than the last" {
@@ -40,21 +40,8 @@ test "a sudden step doesn't make the curve overshoot" {
   expect volumes[100..=200].all(volume => volume == 10)
 }
 
-// A horizontal cylinder that's 2 m across and 8 m long.
-fn cylinder_liters(depth_mm: Int) -> F64 {
-  below_axis = 1.0 - F64(depth_mm) / 1000.0
-  8000.0 * (below_axis.acos() - below_axis * (1.0 - below_axis * below_axis).sqrt())
-}
-
-fn strapped_cylinder() -> Curve {
-  Curve.new(List.filled_by(21, step => {
-    volume = Liters.from_float(cylinder_liters(step * 100), :half_even) else panic("it's small")
-    Entry { depth: Millimeters(step * 100), volume }
-  }))
-}
-
 test "a cylinder strapped every 100 mm is followed within 2 liters, away from its ends" {
-  curve = strapped_cylinder()
+  curve = strapped_cylinder(100)
   expect (F64(curve.volume_at(2000)) - 8000.0 * pi).abs() < 0.001
   for depth in 200..=1800 {
     expect (F64(curve.volume_at(Millimeters(depth))) - cylinder_liters(depth)).abs() < 2.0
@@ -62,7 +49,7 @@ test "a cylinder strapped every 100 mm is followed within 2 liters, away from it
 }
 
 test "the curve has no corner at an entry" {
-  curve = strapped_cylinder()
+  curve = strapped_cylinder(100)
   depth = Millimeters(100 * each(1..20))
   step_below = curve.volume_at(depth) - curve.volume_at(depth - 0.1)
   step_above = curve.volume_at(depth + 0.1) - curve.volume_at(depth)

@@ -65,6 +65,7 @@ pub fn draw_depot(scale: Scale, seed: u64) -> Depot {
       reference: Degrees.units(draw(edit rng, 0, 5000)),
     },
     tolerances: Tolerances {
+      strapping: 0,
       dipstick: Millimeters.units(draw(edit rng, 0, scale.dipstick)),
       thermometer: Degrees.units(draw(edit rng, 0, scale.thermometer)),
       delivery_meter: Percent.units(draw(edit rng, 0, scale.meter)),

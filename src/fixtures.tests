@@ -11,7 +11,29 @@ pub fn curve_through(points: [(Int, Int)]) -> Curve {
   }))
 }
 
-pub const perfect = Tolerances { dipstick: 0, thermometer: 0, delivery_meter: 0, sales_meter: 0 }
+// A horizontal cylinder that's 2 m across and 8 m long.
+pub fn cylinder_liters(depth_mm: Int) -> F64 {
+  below_axis = 1.0 - F64(depth_mm) / 1000.0
+  8000.0 * (below_axis.acos() - below_axis * (1.0 - below_axis * below_axis).sqrt())
+}
+
+pub fn cylinder_volume(depth_mm: Int) -> Volume {
+  Liters.from_float(cylinder_liters(depth_mm), :half_even) else panic("it's small")
+}
+
+pub fn strapped_cylinder(spacing_mm: Int) -> Curve {
+  Curve.new(List.filled_by(2000 / spacing_mm + 1, step => {
+    Entry { depth: Millimeters(step * spacing_mm), volume: cylinder_volume(step * spacing_mm) }
+  }))
+}
+
+pub const perfect = Tolerances {
+  strapping: 0,
+  dipstick: 0,
+  thermometer: 0,
+  delivery_meter: 0,
+  sales_meter: 0,
+}
 
 // Holds 10 liters for each millimeter, and its fuel expands by 0.1% for each degree.
 pub fn upright_tank(tolerances: Tolerances) -> Tank {

@@ -52,6 +52,7 @@ fn Options.correction(self) -> Correction {
 
 fn Options.tolerances(self) -> Tolerances {
   Tolerances {
+    strapping: 0,
     dipstick: @dipstick,
     thermometer: @thermometer,
     delivery_meter: @delivery_meter,

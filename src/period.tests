@@ -1,6 +1,6 @@
-import ./fixtures { dip, movement, perfect, upright_tank }
+import ./fixtures { cylinder_volume, dip, movement, perfect, strapped_cylinder, upright_tank }
 import ./tank { Tolerances }
-import ./units { Depth }
+import ./units { Depth, Millimeters }
 
 // A period with no deliveries or sales, at the reference temperature. Each dip is good to 10
 // liters.
@@ -60,4 +60,24 @@ test "rounding alone can't raise an alarm" {
 test "fuel that swells on a warm day isn't a gain" {
   day = Period(upright_tank(perfect), dip(1980, 5), [], [], dip(2020, 25))
   expect day.loss() == 0 and day.verdict() == :ok
+}
+
+// The volumes come from the tank's shape, so this shares nothing with the curve or the claims.
+test "a round tank that neither lost nor gained raises no alarm, however coarse its table" {
+  curve = strapped_cylinder(each(100, 250, 400, 1000, 2000))
+  misses =
+    List.filled_by(2001, mm => (curve.volume_at(Millimeters(mm)) - cylinder_volume(mm)).abs())
+  strapping = misses.max() else panic("there are 2,001")
+  tank = Tank { ..upright_tank(Tolerances { ..perfect, strapping, dipstick: 2 }), curve }
+  for low in 2..1998 by 37 {
+    for high in low..1998 by 37 {
+      moved = [movement(cylinder_volume(high) - cylinder_volume(low), 15)]
+      for error in [-2, 0, 2] {
+        shallow = dip(Millimeters(low + error), 15)
+        deep = dip(Millimeters(high - error), 15)
+        expect Period(tank, shallow, moved, [], deep).verdict() == :ok
+        expect Period(tank, deep, [], moved, shallow).verdict() == :ok
+      }
+    }
+  }
 }

@@ -4,8 +4,8 @@ part worst_case
 import ./correction { Correction, Picoliters, PossibleTemperature, PossibleVolume }
 import ./curve { Curve }
 import ./units {
-  Depth, DipstickTolerance, Liters, MeterTolerance, Millimeters, Temperature, ThermometerTolerance,
-  Volume,
+  Depth, DipstickTolerance, Liters, MeterTolerance, Millimeters, TableTolerance, Temperature,
+  ThermometerTolerance, Volume,
 }
 
 pub data Dip { time: Moment, depth: Depth, temperature: Temperature }
@@ -14,6 +14,7 @@ pub data Dip { time: Moment, depth: Depth, temperature: Temperature }
 pub data Movement { time: Moment, volume: Volume, temperature: Temperature }
 
 pub data Tolerances {
+  strapping: TableTolerance,  // This is for the curve, between the entries as well as at them.
   dipstick: DipstickTolerance,
   thermometer: ThermometerTolerance,
   delivery_meter: MeterTolerance,
@@ -80,14 +81,15 @@ fn Tank.estimate(
   Estimate { amount, uncertainty: max(amount - low, high - amount) }
 }
 
-// What perfect instruments would have read. Only claims use these.
-pub data TrueDip { depth: Depth, temperature: PossibleTemperature }
+// What perfect instruments and a perfect table would have given. Only claims use these.
+pub data TrueDip { depth: Millimeters, volume: PossibleVolume, temperature: PossibleTemperature }
 pub data TrueMovement { volume: PossibleVolume, temperature: PossibleTemperature }
 
+// The true level may be past an end of the table, if the table's tolerance covers the difference.
 pub spec fn Tank.could_dip(self, dip: Dip, truth: TrueDip) -> Bool {
   @curve.covers(dip.depth)
-    and @curve.covers(truth.depth)
     and (truth.depth.units - dip.depth.units).abs() <= @tolerances.dipstick.units
+    and (truth.volume.units - @volume_near(truth.depth.units)).abs() <= @tolerances.strapping.units
     and (truth.temperature.units - dip.temperature.units).abs() <= @tolerances.thermometer.units
 }
 
@@ -106,19 +108,20 @@ pub spec fn Tank.could_meter(
 pub proof fn Tank.stock_allows_the_truth(self, dip: Dip, truth: TrueDip) {
   require @could_dip(dip, truth)
 
-  claim @stock(dip).allows(@correction.apply(@curve.volume_at(truth.depth), truth.temperature))
+  claim @stock(dip).allows(@correction.apply(truth.volume, truth.temperature))
 
   shallowest = max(dip.depth - @tolerances.dipstick, @curve.shallowest())
   deepest = min(dip.depth + @tolerances.dipstick, @curve.deepest())
-  curve.deeper_is_never_less(@curve, shallowest, truth.depth)
-  curve.deeper_is_never_less(@curve, truth.depth, deepest)
+  level = min(max(truth.depth, @curve.shallowest()), @curve.deepest())
+  curve.deeper_is_never_less(@curve, shallowest, level)
+  curve.deeper_is_never_less(@curve, level, deepest)
   estimate_allows_the_truth(
     self,
     @curve.volume_at(shallowest),
     @curve.volume_at(dip.depth),
     @curve.volume_at(deepest),
     dip.temperature,
-    TrueMovement { volume: @curve.volume_at(truth.depth), temperature: truth.temperature },
+    TrueMovement { volume: truth.volume, temperature: truth.temperature },
   )
 }
 

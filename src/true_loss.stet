@@ -1,7 +1,7 @@
 // What a verdict says about the fuel that was really lost. Nothing here runs.
 part of period
 
-// What perfect instruments would have read over a period.
+// What perfect instruments and a perfect table would have given over a period.
 pub data Truth {
   opening: TrueDip,
   deliveries: List<TrueMovement>,
@@ -10,7 +10,7 @@ pub data Truth {
 }
 
 pub spec fn true_stock(tank: Tank, dip: TrueDip) -> Int {
-  tank.correction.apply(tank.curve.volume_at(dip.depth), dip.temperature)
+  tank.correction.apply(dip.volume, dip.temperature)
 }
 
 pub spec fn true_total(tank: Tank, movements: [TrueMovement]) -> Int {
@@ -66,9 +66,9 @@ pub proof fn uncertainty_is_as_documented(
   }
 }
 
-// If every reading is within its instrument's tolerance, a tank that lost nothing is never flagged,
-// whatever the temperatures. One that lost more than twice the uncertainty always is. The same goes
-// for a gain.
+// If the curve and every reading are within their tolerances, a tank that lost nothing is never
+// flagged, whatever the temperatures. One that lost more than twice the uncertainty always is. The
+// same goes for a gain.
 pub proof fn verdict_is_sound(
   tank: Tank,
   opening: Dip,
@@ -97,7 +97,7 @@ pub proof fn verdict_is_sound(
   total_allows_the_truth(tank, sales, tank.tolerances.sales_meter, truth.sales)
 }
 
-// How much can go missing unflagged depends only on the instruments, and not on the uncertainty
+// How much can go missing unflagged depends only on the tolerances, and not on the uncertainty
 // that the program works out.
 pub proof fn no_large_leak_is_missed(
   tank: Tank,

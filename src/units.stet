@@ -18,6 +18,7 @@ pub type Expansion = PerDegree where 0 <= it <= 0.004, "must be from 0 to 0.004"
 pub type Percent = Decimal(3)
 
 // A tolerance is the furthest that a reading can be from the truth, either way.
+pub type TableTolerance = Liters where 0 <= it <= 1_000_000, "must be from 0 to 1000000"
 pub type DipstickTolerance = Depth
 pub type ThermometerTolerance = Degrees where 0 <= it <= 20, "must be from 0 to 20"
 pub type MeterTolerance = Percent where 0 <= it <= 100, "must be from 0 to 100"

@@ -45,18 +45,22 @@ pub proof fn Tank.stock_can_be_that_far_off(self, dip: Dip) {
 
   claim any truth: TrueDip {
     @could_dip(dip, truth)
-      and (
-        @correction.apply(@curve.volume_at(truth.depth), truth.temperature) - @stock(dip).amount
-      ).abs() == @stock(dip).uncertainty
+      and @curve.shallowest() <= truth.depth <= @curve.deepest()
+      and (@correction.apply(truth.volume, truth.temperature) - @stock(dip).amount).abs()
+        == @stock(dip).uncertainty
   }
 
+  shallowest = max(dip.depth - @tolerances.dipstick, @curve.shallowest())
   low = TrueDip {
-    depth: max(dip.depth - @tolerances.dipstick, @curve.shallowest()),
+    depth: shallowest,
+    volume: @curve.volume_at(shallowest),
     temperature: dip.temperature + @tolerances.thermometer,
   }
 
+  deepest = min(dip.depth + @tolerances.dipstick, @curve.deepest())
   high = TrueDip {
-    depth: min(dip.depth + @tolerances.dipstick, @curve.deepest()),
+    depth: deepest,
+    volume: @curve.volume_at(deepest),
     temperature: dip.temperature - @tolerances.thermometer,
   }
 
