@@ -6,11 +6,6 @@
   can't explain the loss. The price is that a small leak takes longer to show.
 - **Is a delivery or sale at the very time of a dip before it or after it?** It counts as before,
   which suits a shift's sales total that is stamped with the time of the closing dip.
-- **Should the strapping table have an uncertainty of its own?** The spec names only the dipstick,
-  the thermometer and the meters, so the curve is taken as exact. That can break rules 5 and 8 where
-  a table is coarse. example/table.csv is a cylinder's, and its curve is up to 27 liters out within
-  100 mm of either end. With README.md's options, filling that tank from 30 mm to 100 mm gives
-  `LEAK` though nothing was lost. The alternative is an option for the table's tolerance.
 - **What if the true level could be past an end of the table?** The dipstick's error is cut off at
   the end, since the table says nothing beyond it. If the tank widens there, a dip at the end can be
   a little further out than its uncertainty says, which can also break rules 5 and 8. The
@@ -28,19 +23,19 @@
 2. A dip at a depth that's in the table gives exactly the table's volume.
 3. A dip outside the table is refused, and every dip inside it is accepted.
 4. A leak is flagged when the loss exceeds the combined uncertainty, and only then.
-5. A tank that lost nothing raises no alarm, however cold the night, as long as the instruments are
-   as good as I said they are.
+5. A tank that lost nothing raises no alarm, however cold the night, as long as the curve is within
+   the table's tolerance of its true volume, and each instrument is within its own.
 6. Every delivery and sale between the first dip and the last is counted once, in its own period.
    Each of the others is counted in the report's "Not counted" line.
 7. The uncertainty is the one that README.md documents, and no larger, so that it hides no more of a
    leak than it has to.
 8. A gain is reported when it exceeds the combined uncertainty, and only then. So a tank that gained
-   nothing never gets `GAIN`, as long as the instruments are as good as I said they are.
+   nothing never gets `GAIN`, on the same terms as in rule 5.
 
 ## Other rules that a user would notice
 - Two identical rows in the deliveries or the sales are two movements, and both count.
 - A number with too many decimal places is refused, and never rounded. The expansion may have seven,
-  and a meter's tolerance three.
+  and a meter's or the table's tolerance three.
 - A time is kept to the millisecond, and any finer digits are dropped.
 - Column names may be in any case. Blank lines, even with spaces or tabs, and spaces around a cell,
   are ignored. But a space outside a quoted cell's quotes refuses the file.

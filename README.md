@@ -38,9 +38,9 @@ A crash gives 101, or 102 if memory ran out.
 
 ## Options
 
-All but `--reference` are required, and none can be given twice, so put all your sales in one file.
-Give each tolerance as the most that a reading can be off by, either way, including what's lost by
-reading to the nearest mark.
+All but `--reference` and `--table-tolerance` are required, and none can be given twice, so put all
+your sales in one file. Give each tolerance as the most that a reading can be off by, either way,
+including what's lost by reading to the nearest mark.
 
 | Option | Meaning | Range |
 |-|-|-|
@@ -49,6 +49,26 @@ reading to the nearest mark.
 | `--dipstick` | The dipstick's tolerance, in mm | 0 to 100,000 |
 | `--thermometer` | The tolerance of every temperature, in °C | 0 to 20 |
 | `--delivery-meter`, `--sales-meter` | Each meter's tolerance, in percent of its reading | 0 to 100 |
+| `--table-tolerance` | The most that the curve's volume can be off by at any depth, in liters, 0 by default | 0 to 1,000,000 |
+
+### Choosing the table's tolerance
+
+Without `--table-tolerance` the curve is taken as exact, so a coarse or old table can still raise a
+false alarm. Give a figure that covers both the error in the table's entries, which its calibration
+certificate should state, and the curve's error between them.
+
+- The curve's error is largest where the tank's width changes fastest, as in a round tank that's
+  nearly empty or full. The example's curve is up to 27 liters out within 100 mm of either end, so
+  30 suits it. With an entry only every 300 mm, it would be up to 149 liters out.
+- To measure it, enter dips between the entries, at the reference temperature, and compare the
+  report's liters with the tank's dimensions or a finer table. If you have neither, drop every second
+  entry but keep both ends, and see how far the curve misses those you dropped. For a round tank
+  that errs on the high side: it gives 68 liters for the example.
+- The dipstick's error is cut off at the table's ends, and a dip there is accepted. If your level may
+  really be past an end, add the most that the volume there could differ from that entry's.
+
+Give no more than you need. It counts for both dips of every period, so it adds about twice its size
+to the uncertainty, and a leak has to be that much larger to be flagged.
 
 ## Files
 
@@ -81,8 +101,10 @@ entry is that of the parabola through the nearest three entries, limited so that
 **Uncertainties add in the worst case,** and not as a root sum of squares:
 
 1. A dip's volume is between the curve's values at depth − dipstick and depth + dipstick, or the
-   table's ends if those are nearer. A metered volume is within its meter's percentage, rounded up
-   to a milliliter.
+   table's ends if those are nearer. The least is then lowered by the table's tolerance, but not
+   below zero, and the most is raised by it, even past the table's last entry. That goes for every
+   dip, even one at an entry. A metered volume is within its meter's percentage, rounded up to a
+   milliliter, and the table's tolerance doesn't count for it.
 2. The least volume is corrected at temperature + thermometer, and the most at temperature −
    thermometer. The reading's uncertainty is the distance to whichever of those is further from it.
 3. A period's uncertainty is the sum for its two dips and all its deliveries and sales. No error is
@@ -91,10 +113,7 @@ entry is that of the parabola through the nearest three entries, limited so that
    their uncertainties are rounded up to cover that. The verdict goes by the printed figures.
 
 So a leak that's smaller than the uncertainty can go unflagged day after day. To look for a slow
-one, run again with only the first and last dips. The curve and the correction are taken as exact,
-so if your table is coarse or old, raise `--dipstick` to allow for it. That matters most in a round
-tank that's nearly empty or full: the example's curve is up to 27 liters out within 100 mm of either
-end, which is enough for a false alarm.
+one, run again with only the first and last dips.
 
 ## What's proved, and what's only tested
 
@@ -109,14 +128,16 @@ Proved, for all inputs in the ranges above:
 - Each period counts just the deliveries and sales after its opening dip, up to its closing dip.
   Each one is either in exactly one period or in the report's "Not counted" line, and never both.
 - Each reading's uncertainty is exactly what steps 1 and 2 give. It's no wider than it has to be,
-  since an instrument that's within tolerance can be off by that much (for a meter, to within 2 ml).
+  since a table and instruments that are within tolerance can be off by that much (for a meter, to
+  within 2 ml).
 - A period's uncertainty is at least the sum in step 3, and less than 0.6 liters above it.
 - The verdict is `LEAK` exactly when the loss is greater than the uncertainty, and `GAIN` exactly
   when the gain is.
-- If every reading is within its tolerance, the true loss is within the uncertainty of the period's
-  loss. So whatever the temperatures, a tank that lost nothing never gets `LEAK`, and one that gained
-  nothing never gets `GAIN`. A true loss or gain always gets its verdict if it's more than twice the
-  period's uncertainty, or more than twice the sum in step 3 plus 0.8 liters.
+- If the curve is within the table's tolerance of the tank's true volume, and every reading is within
+  its own, the true loss is within the uncertainty of the period's loss. So whatever the
+  temperatures, a tank that lost nothing never gets `LEAK`, and one that gained nothing never gets
+  `GAIN`. A true loss or gain always gets its verdict if it's more than twice the period's
+  uncertainty, or more than twice the sum in step 3 plus 0.8 liters.
 - A report is made only if all four files were accepted, and each is used for what its option says.
 - Once the report is written, the exit code is 1 if a period has a leak, and 0 if none has. Apart
   from `--help`, nothing else gives 0 or 1. A refused file gives 2 and no report, and any failure to
@@ -124,9 +145,9 @@ Proved, for all inputs in the ranges above:
 
 Where the proofs stop:
 
-- What's said of the true loss supposes that the curve and the correction describe your tank and
-  fuel, and that the true level is within the table. True values are taken to be whole micrometers,
-  milliliters and hundredths of a degree.
+- What's said of the true loss supposes that the correction describes your fuel. If the true level
+  is past an end of the table, its volume has to be within the table's tolerance of that end's. True
+  values are taken to be whole micrometers, milliliters and hundredths of a degree.
 - They start from the numbers as they were read, and end at each period's figures and verdict.
   Of the report's text, only the "Not counted" line is proved.
 - They say nothing of a run that crashes. A period's totals are checked for overflow at run time,

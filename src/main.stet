@@ -8,7 +8,8 @@ import ./records { Numbered, Refusal }
 import ./report { Report }
 import ./tank { Dip, Movement, Tank, Tolerances }
 import ./units {
-  DipstickTolerance, Expansion, MeterTolerance, ReferenceTemperature, ThermometerTolerance,
+  DipstickTolerance, Expansion, MeterTolerance, ReferenceTemperature, TableTolerance,
+  ThermometerTolerance,
 }
 
 // Compares a fuel tank's dips with its deliveries and sales, and flags each period whose loss is
@@ -24,6 +25,7 @@ data Options {
   thermometer: ThermometerTolerance,     // the most that a temperature can be off by
   delivery_meter: MeterTolerance,        // the most that a delivery can be off by
   sales_meter: MeterTolerance,           // the most that a sale can be off by
+  table_tolerance: TableTolerance = 0,   // the most that the table's curve can be off by
 }
 
 Options is cli.Cli {
@@ -36,7 +38,8 @@ Options is cli.Cli {
   dipstick as "--dipstick MM",
   thermometer as "--thermometer CELSIUS",
   delivery_meter as "--delivery-meter PERCENT",
-  sales_meter as "--sales-meter PERCENT"
+  sales_meter as "--sales-meter PERCENT",
+  table_tolerance as "--table-tolerance LITERS"
 }
 
 table Outcome | exit_code: u8 {
@@ -52,7 +55,7 @@ fn Options.correction(self) -> Correction {
 
 fn Options.tolerances(self) -> Tolerances {
   Tolerances {
-    strapping: 0,
+    strapping: @table_tolerance,
     dipstick: @dipstick,
     thermometer: @thermometer,
     delivery_meter: @delivery_meter,
@@ -77,6 +80,7 @@ fn reconcile_files(options: Options) -> Report {
   claim before Report.new(tank, _, _, _) {
     tank.correction.expansion == options.expansion
       and tank.correction.reference == options.reference
+      and tank.tolerances.strapping == options.table_tolerance
       and tank.tolerances.dipstick == options.dipstick
       and tank.tolerances.thermometer == options.thermometer
       and tank.tolerances.delivery_meter == options.delivery_meter

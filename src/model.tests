@@ -82,7 +82,10 @@ fn stock(tank: Tank, dip: Dip) -> Reading {
     tank.curve.volume_at(Millimeters.units(inside)).units
   })
 
-  reading(tank, volumes[1], volumes, dip.temperature.units)
+  slack = tank.tolerances.strapping.units
+  lowered = volumes.map(volume => if volume > slack { volume - slack } else { 0 })
+  raised = volumes.map(volume => volume + slack)
+  reading(tank, volumes[1], lowered + raised, dip.temperature.units)
 }
 
 fn moved(tank: Tank, movements: [Movement], meter: Int, from: Moment, to: Moment) -> Reading {

@@ -45,9 +45,9 @@ pub fn Tank.stock(self, dip: Dip) -> Estimate {
   proof curve.deeper_is_never_less(@curve, shallowest, dip.depth)
   proof curve.deeper_is_never_less(@curve, dip.depth, deepest)
   @estimate(
-    @curve.volume_at(shallowest),
+    max(@curve.volume_at(shallowest) - @tolerances.strapping, 0),
     @curve.volume_at(dip.depth),
-    @curve.volume_at(deepest),
+    @curve.volume_at(deepest) + @tolerances.strapping,
     dip.temperature,
   )
 }
@@ -117,9 +117,9 @@ pub proof fn Tank.stock_allows_the_truth(self, dip: Dip, truth: TrueDip) {
   curve.deeper_is_never_less(@curve, level, deepest)
   estimate_allows_the_truth(
     self,
-    @curve.volume_at(shallowest),
+    max(@curve.volume_at(shallowest) - @tolerances.strapping, 0),
     @curve.volume_at(dip.depth),
-    @curve.volume_at(deepest),
+    @curve.volume_at(deepest) + @tolerances.strapping,
     dip.temperature,
     TrueMovement { volume: truth.volume, temperature: truth.temperature },
   )

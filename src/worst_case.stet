@@ -26,9 +26,12 @@ spec fn Tank.volume_near(self, depth: Int) -> Int {
 
 pub spec fn Tank.dip_uncertainty(self, dip: Dip) -> Int {
   @furthest_error(
-    @volume_near(dip.depth.units - @tolerances.dipstick.units),
+    max(
+      @volume_near(dip.depth.units - @tolerances.dipstick.units) - @tolerances.strapping.units,
+      0,
+    ),
     @volume_near(dip.depth.units),
-    @volume_near(dip.depth.units + @tolerances.dipstick.units),
+    @volume_near(dip.depth.units + @tolerances.dipstick.units) + @tolerances.strapping.units,
     dip.temperature.units,
   )
 }
@@ -39,7 +42,8 @@ pub spec fn Tank.meter_uncertainty(self, movement: Movement, meter: MeterToleran
   @furthest_error(volume - error, volume, volume + error, movement.temperature.units)
 }
 
-// Instruments that are within their tolerances really can be off by a dip's whole uncertainty.
+// A table and instruments that are within their tolerances really can be off by a dip's whole
+// uncertainty.
 pub proof fn Tank.stock_can_be_that_far_off(self, dip: Dip) {
   require @curve.covers(dip.depth)
 
@@ -53,14 +57,14 @@ pub proof fn Tank.stock_can_be_that_far_off(self, dip: Dip) {
   shallowest = max(dip.depth - @tolerances.dipstick, @curve.shallowest())
   low = TrueDip {
     depth: shallowest,
-    volume: @curve.volume_at(shallowest),
+    volume: max(@curve.volume_at(shallowest) - @tolerances.strapping, 0),
     temperature: dip.temperature + @tolerances.thermometer,
   }
 
   deepest = min(dip.depth + @tolerances.dipstick, @curve.deepest())
   high = TrueDip {
     depth: deepest,
-    volume: @curve.volume_at(deepest),
+    volume: @curve.volume_at(deepest) + @tolerances.strapping,
     temperature: dip.temperature - @tolerances.thermometer,
   }
 
