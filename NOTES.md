@@ -31,6 +31,8 @@
    leak than it has to.
 8. A gain is reported when it exceeds the combined uncertainty, and only then. So a tank that gained
    nothing never gets `GAIN`, on the same terms as in rule 5.
+9. The table's tolerance changes only uncertainties and what follows from them, and raising it never
+   raises a new alarm. At 0 it adds nothing to any uncertainty.
 
 ## Other rules that a user would notice
 - Two identical rows in the deliveries or the sales are two movements, and both count.

@@ -138,6 +138,8 @@ Proved, for all inputs in the ranges above:
   temperatures, a tank that lost nothing never gets `LEAK`, and one that gained nothing never gets
   `GAIN`. A true loss or gain always gets its verdict if it's more than twice the period's
   uncertainty, or more than twice the sum in step 3 plus 0.8 liters.
+- Raising the table's tolerance changes none of a period's liters, nor its loss. Its uncertainty can
+  only grow, and its verdict either stays or becomes `ok`.
 - A report is made only if all four files were accepted, and each is used for what its option says.
 - Once the report is written, the exit code is 1 if a period has a leak, and 0 if none has. Apart
   from `--help`, nothing else gives 0 or 1. A refused file gives 2 and no report, and any failure to

@@ -6,7 +6,7 @@ import ./tank {
   Dip, Estimate, Movement, Tank, TrueDip, TrueMovement, deeper_dip_is_never_less_fuel,
   dip_at_an_entry_gives_its_volume, is_within,
 }
-import ./units { MeterTolerance }
+import ./units { MeterTolerance, TableTolerance }
 
 pub type RoundedLiters = Decimal(1)
 const picoliters_per_tenth = picoliters_per_liter / 10
@@ -148,4 +148,49 @@ pub proof fn dip_at_an_entry_shows_its_volume(tank: Tank, dip: Dip, index: Int) 
   claim -50 < shown.units * 100 - tank.curve.entries[index].volume.units <= 50
 
   dip_at_an_entry_gives_its_volume(tank, dip, index)
+}
+
+// A larger table tolerance leaves every figure's liters alone, and can only quiet an alarm.
+pub proof fn table_tolerance_raises_no_alarm(
+  tank: Tank,
+  larger: TableTolerance,
+  opening: Dip,
+  deliveries: [Movement],
+  sales: [Movement],
+  closing: Dip,
+) {
+  require tank.curve.covers(opening.depth) and tank.curve.covers(closing.depth)
+  require tank.tolerances.strapping <= larger
+
+  spec looser = tank.with_table_tolerance(larger)
+  claim if Period.new(tank, opening, deliveries, sales, closing) returns was {
+    if Period.new(looser, opening, deliveries, sales, closing) returns now {
+      now.from == was.from
+        and now.to == was.to
+        and now.opening.liters == was.opening.liters
+        and now.delivered == was.delivered
+        and now.sold == was.sold
+        and now.closing.liters == was.closing.liters
+        and now.loss() == was.loss()
+        and now.uncertainty() >= was.uncertainty()
+        and (now.verdict() == was.verdict() or now.verdict() == :ok)
+    }
+  }
+
+  tank.table_tolerance_only_widens(larger, opening)
+  tank.table_tolerance_only_widens(larger, closing)
+  table_tolerance_skips_meters(tank, larger, deliveries, tank.tolerances.delivery_meter)
+  table_tolerance_skips_meters(tank, larger, sales, tank.tolerances.sales_meter)
+}
+
+proof fn table_tolerance_skips_meters(
+  tank: Tank,
+  other: TableTolerance,
+  movements: [Movement],
+  meter: MeterTolerance,
+) {
+  spec changed = tank.with_table_tolerance(other)
+  claim metered_amount(changed, movements) == metered_amount(tank, movements)
+  claim metered_uncertainty(changed, movements, meter)
+    == metered_uncertainty(tank, movements, meter)
 }

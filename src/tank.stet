@@ -186,3 +186,34 @@ pub proof fn dip_at_an_entry_gives_its_volume(tank: Tank, dip: Dip, index: Int) 
 
   claim tank.stock(dip).amount == tank.curve.entries[index].volume.units * picoliters_per_milliliter
 }
+
+pub spec fn Tank.with_table_tolerance(self, strapping: TableTolerance) -> Tank {
+  Tank { ..self, tolerances: Tolerances { ..@tolerances, strapping } }
+}
+
+pub proof fn Tank.table_tolerance_only_widens(self, larger: TableTolerance, dip: Dip) {
+  require @curve.covers(dip.depth) and @tolerances.strapping <= larger
+
+  spec looser = @with_table_tolerance(larger)
+  claim looser.stock(dip).amount == @stock(dip).amount
+  claim looser.stock(dip).uncertainty >= @stock(dip).uncertainty
+
+  least = @curve.volume_at(max(dip.depth - @tolerances.dipstick, @curve.shallowest()))
+  most = @curve.volume_at(min(dip.depth + @tolerances.dipstick, @curve.deepest()))
+  warmest = dip.temperature + @tolerances.thermometer
+  coldest = dip.temperature - @tolerances.thermometer
+  correction.more_or_colder_is_never_less(
+    @correction,
+    max(least - larger, 0),
+    warmest,
+    max(least - @tolerances.strapping, 0),
+    warmest,
+  )
+  correction.more_or_colder_is_never_less(
+    @correction,
+    most + @tolerances.strapping,
+    coldest,
+    most + larger,
+    coldest,
+  )
+}
