@@ -374,3 +374,27 @@ test "the table's tolerance takes no volume below zero" with scenarios {
     expect result.exit_code == 0 and first_finding(result) == "0.0 200.0 ok"
   })
 }
+
+const one_file_for_both =
+  "--table table.csv --dips dips.csv --deliveries movements.csv --sales movements.csv"
+
+test "one file isn't accepted as both the deliveries and the sales" with scenarios {
+  with_depot(() => {
+    write_file("table.csv", straight_table)
+    write_dips("2027-01-04 06:00,900,15\n2027-01-05 06:00,800,15\n")
+    write_movements("movements.csv", "2027-01-04 18:00,1000,15\n")
+    expect run_command("{one_file_for_both} {example_options}") == refused(
+      "movements.csv: one file can't be both the deliveries and the sales, unless it has no rows"
+    )
+  })
+}
+
+test "a file with only its first line may be both the deliveries and the sales" with scenarios {
+  with_depot(() => {
+    write_file("table.csv", straight_table)
+    write_dips("2027-01-04 06:00,900,15\n2027-01-05 06:00,899,15\n")
+    write_movements("movements.csv", each("", "\n \n"))
+    result = run_command("{one_file_for_both} {example_options}")
+    expect result.exit_code == 0 and first_finding(result) == "10.0 47.6 ok"
+  })
+}
