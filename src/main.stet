@@ -101,6 +101,11 @@ fn reconcile_files(options: Options) -> Report {
       })
   }
 
+  // No row of a file that's named twice counts as both a delivery and a sale, which would cancel.
+  claim before Report.new(_, _, deliveries, sales) {
+    if options.deliveries == options.sales { deliveries.is_empty() and sales.is_empty() }
+  }
+
   curve = load(options.strapping, records.read_table)
   dips = load(options.dips, records.read_dips)
   deliveries = load(options.deliveries, records.read_movements)
