@@ -33,6 +33,7 @@
    nothing never gets `GAIN`, on the same terms as in rule 5.
 9. The table's tolerance changes only uncertainties and what follows from them, and raising it never
    raises a new alarm. At 0 it adds nothing to any uncertainty.
+10. A file that has a row is refused if it's given by the same name as both deliveries and sales.
 
 ## Other rules that a user would notice
 - Two identical rows in the deliveries or the sales are two movements, and both count.

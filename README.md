@@ -87,6 +87,9 @@ columns are ignored. example/ has one of each.
   every period aren't counted, and the report says how many there were.
 - Give the liters that the meter read, and the fuel's temperature there. If the meter corrects its
   own readings, give the temperature that it corrects them to, even if `--reference` is another.
+- One file is refused as both `--deliveries` and `--sales`, unless it has no rows. That goes by the
+  two names as you wrote them, so a copy or another path to the same file, such as `./sales.csv`
+  beside `sales.csv`, isn't recognized. Its rows would cancel out, and could raise or hide an alarm.
 - Depths go up to 100,000 mm and volumes to a billion liters, with up to three decimal places.
   Temperatures go from −100 to 200 °C, with up to two.
 - One faulty row, such as a dip outside the table, refuses the whole run, and its line is named.
@@ -141,6 +144,7 @@ Proved, for all inputs in the ranges above:
 - Raising the table's tolerance changes none of a period's liters, nor its loss. Its uncertainty can
   only grow, and its verdict either stays or becomes `ok`.
 - A report is made only if all four files were accepted, and each is used for what its option says.
+  None is made if the deliveries and the sales have the same name and a row was read from it.
 - Once the report is written, the exit code is 1 if a period has a leak, and 0 if none has. Apart
   from `--help`, nothing else gives 0 or 1. A refused file gives 2 and no report, and any failure to
   write the report but a closed pipe gives 3.

@@ -103,13 +103,20 @@ fn reconcile_files(options: Options) -> Report {
 
   // No row of a file that's named twice counts as both a delivery and a sale, which would cancel.
   claim before Report.new(_, _, deliveries, sales) {
-    if options.deliveries == options.sales { deliveries.is_empty() and sales.is_empty() }
+    if options.deliveries.text() == options.sales.text() {
+      deliveries.is_empty() and sales.is_empty()
+    }
   }
 
   curve = load(options.strapping, records.read_table)
   dips = load(options.dips, records.read_dips)
   deliveries = load(options.deliveries, records.read_movements)
   sales = load(options.sales, records.read_movements)
+  if options.deliveries.text() == options.sales.text() and deliveries.size + sales.size > 0 {
+    message = "one file can't be both the deliveries and the sales, unless it has no rows"
+    fail refusal_in(options.sales, Refusal { message })
+  }
+
   tank = Tank { curve, correction: options.correction(), tolerances: options.tolerances() }
   Report(tank, dips.rows, deliveries, sales) catch problem {
     fail refusal_in(options.dips, records.dip_refusal(dips, curve, problem))

@@ -382,7 +382,12 @@ test "one file isn't accepted as both the deliveries and the sales" with scenari
   with_depot(() => {
     write_file("table.csv", straight_table)
     write_dips("2027-01-04 06:00,900,15\n2027-01-05 06:00,800,15\n")
-    write_movements("movements.csv", "2027-01-04 18:00,1000,15\n")
+
+    // It makes no difference if the row has no liters, or is outside every period.
+    write_movements(
+      "movements.csv",
+      each("2027-01-04 18:00,1000,15\n", "2027-01-04 18:00,0,15\n", "2026-01-04 18:00,1000,15\n"),
+    )
     expect run_command("{one_file_for_both} {example_options}") == refused(
       "movements.csv: one file can't be both the deliveries and the sales, unless it has no rows"
     )
@@ -396,5 +401,25 @@ test "a file with only its first line may be both the deliveries and the sales" 
     write_movements("movements.csv", each("", "\n \n"))
     result = run_command("{one_file_for_both} {example_options}")
     expect result.exit_code == 0 and first_finding(result) == "10.0 47.6 ok"
+  })
+}
+
+test "a copy of the sales, or another path to them, is accepted as the deliveries" with scenarios {
+  with_depot(() => {
+    write_movements("copy.csv", "2027-01-04 18:00,3000,15\n")
+    result = run_command(arguments.replace("deliveries.csv", each("copy.csv", "./sales.csv")))
+    expect result.exit_code == 0 and first_finding(result) == "-2000.0 44.2 GAIN"
+  })
+}
+
+test "one log may hold both the dips and the sales" with scenarios {
+  with_depot(() => {
+    write_file(
+      "dips.csv",
+      "time,depth_mm,temperature_c,liters\n"
+        + "2027-01-04 06:00,1000,15,0\n2027-01-05 06:00,1200,15,3000\n",
+    )
+    result = run_command(arguments.replace("sales.csv", "dips.csv"))
+    expect result.exit_code == 0 and first_finding(result) == "0.0 54.4 ok"
   })
 }
