@@ -1,23 +1,5 @@
 # Notes
 
-## Open questions
-- **Should uncertainties add in the worst case, or as a root sum of squares?** The spec leaves it to
-  the builder. They add in the worst case, because a leak is to be flagged only when uncertainty
-  can't explain the loss. The price is that a small leak takes longer to show.
-- **Is a delivery or sale at the very time of a dip before it or after it?** It counts as before,
-  which suits a shift's sales total that is stamped with the time of the closing dip.
-- **What if the true level could be past an end of the table?** The dipstick's error is cut off at
-  the end, since the table says nothing beyond it. If the tank widens there, a dip at the end can be
-  a little further out than its uncertainty says, which can also break rules 5 and 8. The
-  alternative is to refuse a dip that's within the dipstick's tolerance of an end, against rule 3.
-- **Which formula does your expansion coefficient belong to?** The spec gives none. With
-  x = expansion × (temperature − reference), a volume is multiplied by 1 − x. The alternative is to
-  divide it by 1 + x. For 25,000 liters at 0.0012, they differ by 8 liters at 15 degrees from the
-  reference, and by 44 at 35 degrees, which is enough for a false `LEAK` if the other one is right.
-- **Do the depot's clocks go back in autumn?** Times have no zone, so in the hour that's repeated, a
-  sale can land on the wrong side of a dip and give `LEAK` and then `GAIN`. The alternative is to
-  accept an offset from UTC on each time.
-
 ## Rules that must always hold
 1. A deeper dip never gives less fuel.
 2. A dip at a depth that's in the table gives exactly the table's volume.
@@ -39,7 +21,6 @@
 - Two identical rows in the deliveries or the sales are two movements, and both count.
 - A number with too many decimal places is refused, and never rounded. The expansion may have seven,
   and a meter's or the table's tolerance three.
-- A time is kept to the millisecond, and any finer digits are dropped.
 - Column names may be in any case. Blank lines, even with spaces or tabs, and spaces around a cell,
   are ignored. But a space outside a quoted cell's quotes refuses the file.
 - A needed column that's named twice refuses the file. Other columns may share a name.

@@ -81,8 +81,9 @@ columns are ignored. example/ has one of each.
 | `--dips` | `time,depth_mm,temperature_c` | Two or more, each later than the last, and all within the table's depths |
 | `--deliveries`, `--sales` | `time,liters,temperature_c` | In any order. With none, give just the first line |
 
-- A time is written `2027-01-05 06:30`, with seconds or a `T` if you like, and no zone. Use the same
-  clock in every file, and one that isn't put back for the winter.
+- A time is written `2027-01-05 06:30`, with seconds or a `T` if you like, and no zone. It's kept to
+  the millisecond, and any finer digits are dropped. Use the same clock in every file, and one that
+  isn't put back for the winter, or a sale in the repeated hour can land on the wrong side of a dip.
 - A delivery or sale at the very time of a dip counts as before that dip. Any that fall outside
   every period aren't counted, and the report says how many there were.
 - Give the liters that the meter read, and the fuel's temperature there. If the meter corrects its
@@ -99,7 +100,10 @@ columns are ignored. example/ has one of each.
 **The curve** is Steffen's monotone cubic interpolation, to within a milliliter. Its slope at an
 entry is that of the parabola through the nearest three entries, limited so that it never overshoots.
 
-**The correction** is volume × (1 − expansion × (temperature − reference)).
+**The correction** is volume × (1 − expansion × (temperature − reference)). It's taken as exact, so
+give a coefficient that's meant for that formula, and not for dividing by 1 + expansion ×
+(temperature − reference). For 25,000 liters at 0.0012 and 35 °C below the reference, the two differ
+by 46 liters, which is enough for a false alarm.
 
 **Uncertainties add in the worst case,** and not as a root sum of squares:
 
