@@ -23,12 +23,21 @@ BEGIN {
   }
 }'
 
+reconcile() {
+  "$PROGRAM" --table table.csv --dips dips.csv --deliveries deliveries.csv --sales sales.csv \
+    --expansion 0.001 --dipstick 1 --thermometer 0 --delivery-meter 0.3 --sales-meter 0.25 "$@"
+}
+
 code=0
-"$PROGRAM" --table table.csv --dips dips.csv --deliveries deliveries.csv --sales sales.csv \
-  --expansion 0.001 --dipstick 1 --thermometer 0 --delivery-meter 0.3 --sales-meter 0.25 > out ||
-  code=$?
+reconcile > out || code=$?
 
 [ "$code" = 1 ] || { echo "a leak should exit with 1, not $code"; exit 1; }
 [ "$(tail -n 1 out)" = "Leak flagged in 1 of 3,000 periods." ] || { tail -n 3 out; exit 1; }
 losses=$(awk '$11 == "ok" || $11 == "LEAK" { print $9, $11 }' out | sort -u | tr '\n' ' ')
 [ "$losses" = "0.0 ok 50000.0 LEAK " ] || { echo "unexpected losses: $losses"; exit 1; }
+
+# The largest table tolerance reaches past the largest volume. It adds a million liters for each dip.
+reconcile --table-tolerance 1000000 > loose
+[ "$(tail -n 1 loose)" = "No leak flagged in 3,000 periods." ] || { tail -n 3 loose; exit 1; }
+added=$(paste out loose | awk '$22 == "ok" { printf "%.1f\n", $21 - $10 }' | sort -u)
+[ "$added" = "2000000.0" ] || { echo "unexpected uncertainty added: $added"; exit 1; }
