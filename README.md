@@ -61,11 +61,11 @@ certificate should state, and the curve's error between them.
   nearly empty or full. The example's curve is up to 27 liters out within 100 mm of either end, so
   30 suits it. With an entry only every 300 mm, it would be up to 149 liters out.
 - To measure it, enter dips between the entries, at the reference temperature, and compare the
-  report's liters with the tank's dimensions or a finer table. If you have neither, drop every second
-  entry but keep both ends, and see how far the curve misses those you dropped. For a round tank
-  that errs on the high side: it gives 68 liters for the example.
-- The dipstick's error is cut off at the table's ends, and a dip there is accepted. If your level may
-  really be past an end, add the most that the volume there could differ from that entry's.
+  report's liters with the tank's dimensions or a finer table. If you have neither, drop every
+  second entry but keep both ends, and see how far the curve misses those you dropped. For a round
+  tank that errs on the high side: it gives 68 liters for the example.
+- The dipstick's error is cut off at the table's ends, and a dip there is accepted. If your level
+  may really be past an end, add the most that the volume there could differ from that entry's.
 
 Give no more than you need. It counts for both dips of every period, so it adds about twice its size
 to the uncertainty, and a leak has to be that much larger to be flagged.
@@ -140,15 +140,15 @@ Proved, for all inputs in the ranges above:
 - A period's uncertainty is at least the sum in step 3, and less than 0.6 liters above it.
 - The verdict is `LEAK` exactly when the loss is greater than the uncertainty, and `GAIN` exactly
   when the gain is.
-- If the curve is within the table's tolerance of the tank's true volume, and every reading is within
-  its own, the true loss is within the uncertainty of the period's loss. So whatever the
+- If the curve is within the table's tolerance of the tank's true volume, and every reading is
+  within its own, the true loss is within the uncertainty of the period's loss. So whatever the
   temperatures, a tank that lost nothing never gets `LEAK`, and one that gained nothing never gets
   `GAIN`. A true loss or gain always gets its verdict if it's more than twice the period's
   uncertainty, or more than twice the sum in step 3 plus 0.8 liters.
 - Raising the table's tolerance changes none of a period's liters, nor its loss. Its uncertainty can
   only grow, and its verdict either stays or becomes `ok`.
 - A report is made only if all four files were accepted, and each is used for what its option says.
-  None is made if the deliveries and the sales have the same name and a row was read from it.
+  None is made from a file with rows that's given by the same name as both deliveries and sales.
 - Once the report is written, the exit code is 1 if a period has a leak, and 0 if none has. Apart
   from `--help`, nothing else gives 0 or 1. A refused file gives 2 and no report, and any failure to
   write the report but a closed pipe gives 3.
@@ -171,5 +171,6 @@ Only tested:
   The whole command is run on drawn files, and each figure, each verdict and the exit code have to
   match a separate model exactly. Another test finds the milliliter at which that model's verdict
   changes, and checks both sides of it.
+- A file with no rows is accepted as both deliveries and sales.
 - Whatever a file's other columns hold, every row is read or the file is refused.
 - A million sales over 3,000 periods give the right losses. They take under a second.

@@ -36,7 +36,7 @@ reconcile > out || code=$?
 losses=$(awk '$11 == "ok" || $11 == "LEAK" { print $9, $11 }' out | sort -u | tr '\n' ' ')
 [ "$losses" = "0.0 ok 50000.0 LEAK " ] || { echo "unexpected losses: $losses"; exit 1; }
 
-# The largest table tolerance reaches past the largest volume. It adds a million liters for each dip.
+# The largest table tolerance reaches past the largest volume, and adds a million liters to a dip.
 reconcile --table-tolerance 1000000 > loose
 [ "$(tail -n 1 loose)" = "No leak flagged in 3,000 periods." ] || { tail -n 3 loose; exit 1; }
 added=$(paste out loose | awk '$22 == "ok" { printf "%.1f\n", $21 - $10 }' | sort -u)
