@@ -4,18 +4,29 @@
 1. A deeper dip never gives less fuel.
 2. A dip at a depth that's in the table gives exactly the table's volume.
 3. A dip outside the table is refused, and every dip inside it is accepted.
-4. A leak is flagged when the loss exceeds the combined uncertainty, and only then.
+4. A period is flagged as a leak when its loss exceeds its combined uncertainty, and only then. A run
+   is a slow leak only if its own loss exceeds its own uncertainty.
 5. A tank that lost nothing raises no alarm, however cold the night, as long as the curve is within
    the table's tolerance of its true volume, and each instrument is within its own.
 6. Every delivery and sale between the first dip and the last is counted once, in its own period.
    Each of the others is counted in the report's "Not counted" line.
 7. The uncertainty is the one that README.md documents, and no larger, so that it hides no more of a
    leak than it has to.
-8. A gain is reported when it exceeds the combined uncertainty, and only then. So a tank that gained
-   nothing never gets `GAIN`, on the same terms as in rule 5.
-9. The table's tolerance changes only uncertainties and what follows from them, and raising it never
-   raises a new alarm. At 0 it adds nothing to any uncertainty.
+8. A period's gain is reported when it exceeds the combined uncertainty, and only then. So a tank
+   that gained nothing never gets `GAIN`, on the same terms as in rule 5.
+9. The table's tolerance changes only uncertainties and what follows from them. Raising it never
+   gives a period a new alarm, and never turns exit code 0 into 1, though it may change which runs
+   are reported. At 0 it adds nothing to any uncertainty.
 10. A file that has a row is refused if it's given by the same name as both deliveries and sales.
+11. A run over which the tank lost nothing is never a `SLOW LEAK`, and one over which it gained
+    nothing is never a `SLOW GAIN`, on the same terms as in rule 5.
+12. With `--slow-leaks`, a report exits with 1 exactly when some run, between any two dips, has a
+    loss greater than its uncertainty.
+13. Slow leaks are picked from the runs whose periods are all `ok`, by greatest excess and then
+    fewest periods, until no excess above zero is left. Slow gains are picked likewise, by
+    themselves. No period is in two slow leaks, or in two slow gains.
+14. `--slow-leaks` never changes the table of periods. Without it, the report says nothing of runs,
+    and the exit code goes by the periods alone.
 
 ## Other rules that a user would notice
 - Two identical rows in the deliveries or the sales are two movements, and both count.
@@ -27,3 +38,5 @@
 - A quoted cell may have a line break, unless its row's cells also hold as many commas as separate
   them. That refuses the file, since it's what stray quotes such as ditto marks make of two rows.
 - A file with nothing in it is refused, because a failed export mustn't read as "no sales".
+- A run's rate that rounds to nothing is printed as `0.0`, even for a gain.
+- With `--slow-leaks`, 100,000 periods take no more than seconds, however many runs are reported.
