@@ -56,7 +56,7 @@ fn draw_movements(edit rng: random.Rng, scale: Scale, dips: [Dip]) -> List<Movem
   })
 }
 
-pub fn draw_depot(scale: Scale, seed: u64) -> Depot {
+pub fn draw_depot(scale: Scale, seed: u64, most_dips: Int = 6) -> Depot {
   var rng = random.new(seed)
   tank = Tank {
     curve: draw_curve(edit rng, scale),
@@ -75,7 +75,7 @@ pub fn draw_depot(scale: Scale, seed: u64) -> Depot {
 
   // The years run from 1900 to about 9500.
   var time = Moment.epoch() + 24h * draw(edit rng, -25_567, 2_750_000), dips = List<Dip>()
-  for _ in 0..draw(edit rng, 2, 6) {
+  for _ in 0..draw(edit rng, 2, most_dips) {
     time += [1ms, 1s, 1m, 24h][rng.below(4)] * (1 + rng.below(30))
     depth = draw_depth(edit rng, tank.curve.entries)
     dips.push(Dip { time, depth, temperature: draw_temperature(edit rng) })
