@@ -1,4 +1,5 @@
-// A time as the depot's clock showed it. Only the order of times matters, so there are no zones.
+// A time as the depot's clock showed it. There are no zones, since only the order of times can
+// change a verdict.
 import time
 
 pub data ClockTime { moment: Moment }

@@ -26,6 +26,7 @@ data Options {
   delivery_meter: MeterTolerance,        // the most that a delivery can be off by
   sales_meter: MeterTolerance,           // the most that a sale can be off by
   table_tolerance: TableTolerance = 0,   // the most that the table's curve can be off by
+  slow_leaks: Bool,                      // also search runs of periods for slow leaks and gains
 }
 
 Options is cli.Cli {
@@ -39,7 +40,8 @@ Options is cli.Cli {
   thermometer as "--thermometer CELSIUS",
   delivery_meter as "--delivery-meter PERCENT",
   sales_meter as "--sales-meter PERCENT",
-  table_tolerance as "--table-tolerance LITERS"
+  table_tolerance as "--table-tolerance LITERS",
+  slow_leaks as "--slow-leaks"
 }
 
 table Outcome | exit_code: u8 {
@@ -74,10 +76,10 @@ fn load<T: Owned>(file: cli.File, parse: fn(Str) -> T fails Refusal) -> T {
 
 fn reconcile_files(options: Options) -> Report {
   claim if succeeds {
-    any Report.new(_, _, _, _) returned report { report == result }
+    any Report.new(_, _, _, _, _) returned report { report == result }
   }
 
-  claim before Report.new(tank, _, _, _) {
+  claim before Report.new(tank, _, _, _, searches_runs) {
     tank.correction.expansion == options.expansion
       and tank.correction.reference == options.reference
       and tank.tolerances.strapping == options.table_tolerance
@@ -85,10 +87,11 @@ fn reconcile_files(options: Options) -> Report {
       and tank.tolerances.thermometer == options.thermometer
       and tank.tolerances.delivery_meter == options.delivery_meter
       and tank.tolerances.sales_meter == options.sales_meter
+      and searches_runs == options.slow_leaks
   }
 
   // Each file is used for what its option says, and none is done without.
-  claim before Report.new(tank, dips, deliveries, sales) {
+  claim before Report.new(tank, dips, deliveries, sales, _) {
     (any load<Curve>(file, _) returned curve { file == options.strapping and curve == tank.curve })
       and (any load<Numbered<Dip>>(file, _) returned found {
         file == options.dips and found.rows == dips
@@ -102,7 +105,7 @@ fn reconcile_files(options: Options) -> Report {
   }
 
   // No row of a file that's named twice counts as both a delivery and a sale, which would cancel.
-  claim before Report.new(_, _, deliveries, sales) {
+  claim before Report.new(_, _, deliveries, sales, _) {
     if options.deliveries.text() == options.sales.text() {
       deliveries.is_empty() and sales.is_empty()
     }
@@ -118,7 +121,7 @@ fn reconcile_files(options: Options) -> Report {
   }
 
   tank = Tank { curve, correction: options.correction(), tolerances: options.tolerances() }
-  Report(tank, dips.rows, deliveries, sales) catch problem {
+  Report(tank, dips.rows, deliveries, sales, options.slow_leaks) catch problem {
     fail refusal_in(options.dips, records.dip_refusal(dips, curve, problem))
   }
 }

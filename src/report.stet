@@ -1,8 +1,10 @@
-// Lays out the periods for a person to read.
+// Lays out the periods, and any slow leaks and gains, for a person to read.
 import unicode
 import ./clock_time { ClockTime }
 import ./period { Period, Verdict }
 import ./reconcile { counted, is_in_order, is_inside_table, times_counted }
+import ./run { Run, loss_per_day }
+import ./slow { Drift, SlowRuns }
 import ./tank { Dip, Movement, Tank }
 import ./units { ReferenceTemperature }
 
@@ -38,14 +40,62 @@ fn cell(period: Period, column: Column) -> Text {
   }
 }
 
+table RunColumn | heading: Str  | align: unicode.Align {
+  from          | "From"        | :left
+  to            | "To"          | :left
+  periods       | "Periods"     | :right
+  loss          | "Loss"        | :right
+  uncertainty   | "Uncertainty" | :right
+  per_day       | "Per day"     | :right
+  verdict       | "Verdict"     | :left
+}
+
+table drift_words(drift: Drift) -> Str {
+  :leak => "SLOW LEAK"
+  :gain => "SLOW GAIN"
+}
+
+fn run_row(periods: [Period], run: Run, drift: Drift) -> List<Text> {
+  total = run.total(periods)
+  RunColumn.all.map(column => match column {
+    :from => "{ClockTime { moment: total.from }}"
+    :to => "{ClockTime { moment: total.to }}"
+    :periods => "{run.period_count()}"
+    :loss => "{total.loss()}"
+    :uncertainty => "{total.uncertainty()}"
+    :per_day => "{loss_per_day(total)}"
+    :verdict => Text(drift_words(drift))
+  })
+}
+
+// Returns the table and a blank line, or nothing if there are no runs.
+fn run_grid(periods: [Period], slow: SlowRuns) -> Text {
+  found = slow.leaks.map(leak => (leak, Drift.leak)) + slow.gains.map(gain => (gain, Drift.gain))
+  if found.is_empty() { return "" }
+
+  var rows: List<List<Text>> = [RunColumn.all.map(column => Text(column.heading))]
+  for (run, drift) in found.sorted_by(((one, _)) => one.first) {
+    rows.push(run_row(periods, run, drift))
+  }
+
+  "{unicode.format_table(rows, RunColumn.all.map(column => column.align))}\n"
+}
+
 pub data Report {
   reference: ReferenceTemperature,
   periods: List<Period>,
+  slow: SlowRuns? = none,  // This is none if they weren't searched for.
   uncounted_deliveries: Int = 0,
   uncounted_sales: Int = 0,
 }
 
-pub fn Report.new(tank: Tank, dips: [Dip], deliveries: [Movement], sales: [Movement]) -> Report {
+pub fn Report.new(
+  tank: Tank,
+  dips: [Dip],
+  deliveries: [Movement],
+  sales: [Movement],
+  searches_runs: Bool = false,
+) -> Report {
   claim succeeds == (dips.size >= 2 and is_in_order(dips) and is_inside_table(tank.curve, dips))
   claim if succeeds { result.reference == tank.correction.reference }
   claim if succeeds {
@@ -65,6 +115,7 @@ pub fn Report.new(tank: Tank, dips: [Dip], deliveries: [Movement], sales: [Movem
 
   Report {
     reference: tank.correction.reference,
+    slow: if searches_runs { SlowRuns(periods) } else { none },
     periods,
     uncounted_deliveries: reconcile.uncounted(dips, deliveries),
     uncounted_sales: reconcile.uncounted(dips, sales),
@@ -78,10 +129,14 @@ pub spec fn is_accounted_for(dips: [Dip], movements: [Movement], uncounted: Int)
 }
 
 pub fn Report.has_leak(self) -> Bool {
-  claim result == any period in @periods { period.loss().units > period.uncertainty().units }
+  claim result
+    == ((any period in @periods { period.loss().units > period.uncertainty().units })
+      or (@slow is some(found) and not found.leaks.is_empty()))
 
-  @periods.any(period => period.verdict() == :leak)
+  @periods.any(period => period.verdict() == :leak) or @slow_leak_count() > 0
 }
+
+fn Report.slow_leak_count(self) -> Int { @slow?.leaks.size else 0 }
 
 pub spec fn not_counted_line(deliveries: Int, sales: Int) -> [u8] {
   "Not counted, because they fall outside every period: ".bytes
@@ -100,7 +155,8 @@ pub fn Report.render(self) -> Text {
   for period in @periods { rows.push(Column.all.map(column => cell(period, column))) }
   title = "Liters at {@reference.text().without_trailing_zeros()} °C"
   grid = unicode.format_table(rows, Column.all.map(column => column.align))
-  "{title}\n\n{grid}\n{summary(@periods)}{@uncounted_note()}"
+  runs = if @slow is some(found) { run_grid(@periods, found) + in_all(@periods) } else { "" }
+  "{title}\n\n{grid}\n{runs}{@summary()}{@uncounted_note()}"
 }
 
 // A sale with a mistyped date looks like a leak, so the report says what it left out.
@@ -111,16 +167,29 @@ fn Report.uncounted_note(self) -> Text {
   "Not counted, because they fall outside every period: {deliveries} and {sales}.\n"
 }
 
-fn summary(periods: [Period]) -> Text {
-  leaks = periods.count(period => period.verdict() == :leak)
-  gains = periods.count(period => period.verdict() == :gain)
-  total = periods.size.with_noun("period", "periods")
-  var lines = if leaks == 0 {
-    "No leak flagged in {total}.\n"
-  } else {
-    "Leak flagged in {leaks} of {total}.\n"
+fn in_all(periods: [Period]) -> Text {
+  total = Run { first: 0, last: periods.size - 1 }.total(periods)
+  "In all: delivered {total.delivered.liters}, sold {total.sold.liters},"
+    + " loss {total.loss()}, uncertainty {total.uncertainty()}.\n"
+}
+
+fn Report.summary(self) -> Text {
+  leaks = @periods.count(period => period.verdict() == :leak)
+  gains = @periods.count(period => period.verdict() == :gain)
+  slow_leaks = @slow_leak_count()
+  slow_gains = @slow?.gains.size else 0
+  total = @periods.size.with_noun("period", "periods")
+  var lines = ""
+  if not @has_leak() { lines.add("No leak flagged in {total}.\n") }
+  if leaks > 0 { lines.add("Leak flagged in {leaks} of {total}.\n") }
+  if slow_leaks > 0 {
+    lines.add("Slow leak flagged in {slow_leaks.with_noun("run", "runs")}.\n")
   }
 
   if gains > 0 { lines.add("Unexplained gain in {gains} of {total}.\n") }
+  if slow_gains > 0 {
+    lines.add("Slow gain in {slow_gains.with_noun("run", "runs")}.\n")
+  }
+
   lines
 }
