@@ -2,7 +2,7 @@
 import time
 import server/scenarios { CommandResult, run_command, start_command, write_file }
 import ./depots { Depot, Scale }
-import ./model { Row }
+import ./model { Row, RunRow }
 import ./tank { Movement }
 
 const files = "--table table.csv --dips dips.csv --deliveries deliveries.csv --sales sales.csv"
@@ -192,7 +192,7 @@ fn movements_file(movements: [Movement]) -> Text {
   "temperature_c,time,liters\n{rows.join("")}"
 }
 
-fn run_on(depot: Depot) -> CommandResult {
+fn run_on(depot: Depot, options: Str = "") -> CommandResult {
   entries = depot.tank.curve.entries.map(entry => "{entry.depth},{entry.volume}\n")
   write_file("table.csv", "depth_mm,liters\n{entries.join("")}")
   write_dips(depot.dips.map(dip => "{stamp(dip.time)},{dip.depth},{dip.temperature}\n").join(""))
@@ -204,7 +204,7 @@ fn run_on(depot: Depot) -> CommandResult {
     "{files} --expansion {correction.expansion} --reference {correction.reference}"
       + " --dipstick {limits.dipstick} --thermometer {limits.thermometer}"
       + " --delivery-meter {limits.delivery_meter} --sales-meter {limits.sales_meter}"
-      + " --table-tolerance {limits.strapping}"
+      + " --table-tolerance {limits.strapping} {options}"
   )
 }
 
@@ -255,6 +255,60 @@ test "from files to report, the command agrees with the model" (scale: Scale, se
     expect result.stdout.lines()[3..].map(line => line.words().list().join(" "))
       == expected_lines(depot, rows)
     expect result.exit_code == if rows.any(row => row.verdict == :leak) { 1 } else { 0 }
+  })
+}
+
+fn printed_run(rows: [Row], found: RunRow) -> Text {
+  from = rows[found.run.first].period.from
+  to = rows[found.run.last].period.to
+  hundredths = (i128(found.loss.units) * 864_000_000).floor_div(to.ms() - from.ms())
+  tenths = (hundredths + 5).floor_div(10)
+  digits = "{tenths.abs()}".pad_start(2, '0')
+  sign = if tenths < 0 { "-" } else { "" }
+  "{printed_time(from)} {printed_time(to)} {found.run.last + 1 - found.run.first} {found.loss}"
+    + " {found.uncertainty} {sign}{digits.first_bytes(digits.size - 1)}.{digits.last_bytes(1)}"
+    + if found.loss > 0 { " SLOW LEAK" } else { " SLOW GAIN" }
+}
+
+// The same as expected_lines, with --slow-leaks.
+fn expected_lines_with_runs(depot: Depot, rows: [Row]) -> List<Text> {
+  leaks = model.expected_runs(rows, 1)
+  gains = model.expected_runs(rows, -1)
+  var lines = expected_lines(depot, rows)
+  summary = lines.split_off(rows.size + 1)
+  runs = (gains + leaks).sorted_by(one => one.run.first).map(one => printed_run(rows, one))
+  if runs.size > 0 {
+    lines.push("From To Periods Loss Uncertainty Per day Verdict")
+    lines.append(runs)
+    lines.push("")
+  }
+
+  whole = model.run_row(rows, 0, rows.size - 1)
+  lines.push(
+    "In all: delivered {rows.sum(row => row.period.delivered.liters)},"
+      + " sold {rows.sum(row => row.period.sold.liters)},"
+      + " loss {whole.loss}, uncertainty {whole.uncertainty}."
+  )
+  if leaks.is_empty() or summary[0].starts_with("Leak") { lines.push(summary[0]) }
+  if leaks.size > 0 {
+    lines.push("Slow leak flagged in {leaks.size.with_noun("run")}.")
+  }
+
+  lines.append(summary.filter(line => line.starts_with("Unexplained")))
+  if gains.size > 0 { lines.push("Slow gain in {gains.size.with_noun("run")}.") }
+  lines + summary.filter(line => line.starts_with("Not counted"))
+}
+
+test "with --slow-leaks, the command agrees with the model" (scale: Scale, seed: u64)
+    with scenarios {
+  depot = model.draw_drifting_depot(scale, seed)
+  rows = model.expected_rows(depot)
+  with_depot(() => {
+    result = run_on(depot, "--slow-leaks")
+    expect result.stderr == ""
+    expect result.stdout.lines()[3..].map(line => line.words().list().join(" "))
+      == expected_lines_with_runs(depot, rows)
+    expect result.exit_code == Int(model.every_run(rows).any(one => one.loss > one.uncertainty))
   })
 }
 
