@@ -6,6 +6,15 @@ pub data Run { first: Int, last: Int } where 0 <= first <= last
 
 pub fn Run.period_count(self) -> Int { @last - @first + 1 }
 
+pub spec fn Run.overlaps(self, other: Run) -> Bool { @first <= other.last and other.first <= @last }
+
+// Each run ends before every later one starts, so no period is in two.
+pub spec fn are_apart(runs: [Run]) -> Bool {
+  every later in 0..runs.size {
+    every earlier in 0..later { runs[earlier].last < runs[later].first }
+  }
+}
+
 // Returns the run as one long period. The dips in between cancel, so they add no uncertainty.
 pub fn Run.total(self, periods: [Period]) -> Period {
   require @last < periods.size
