@@ -120,6 +120,15 @@ pub fn Period.uncertainty(self) -> RoundedLiters {
   @opening.uncertainty + @delivered.uncertainty + @sold.uncertainty + @closing.uncertainty
 }
 
+// These two are in tenths of a liter. Claims add them up, since they can't overflow.
+pub spec fn Period.exact_loss(self) -> Int {
+  @opening.liters.units + @delivered.liters.units - @sold.liters.units - @closing.liters.units
+}
+
+pub spec fn Period.meter_uncertainty(self) -> Int {
+  @delivered.uncertainty.units + @sold.uncertainty.units
+}
+
 pub fn Period.verdict(self) -> Verdict {
   claim (result == :leak) == (@loss() > @uncertainty())
   claim (result == :gain) == (-@loss() > @uncertainty())

@@ -3,7 +3,7 @@ import unicode
 import ./clock_time { ClockTime }
 import ./period { Period, Verdict }
 import ./reconcile { counted, is_in_order, is_inside_table, times_counted }
-import ./run { Run, loss_per_day }
+import ./run { Run, are_consecutive, loss_per_day }
 import ./slow { Drift, SlowRuns }
 import ./tank { Dip, Movement, Tank }
 import ./units { ReferenceTemperature }
@@ -106,6 +106,12 @@ pub fn Report.new(
   claim if succeeds {
     is_accounted_for(dips, deliveries, result.uncounted_deliveries)
       and is_accounted_for(dips, sales, result.uncounted_sales)
+  }
+
+  claim if succeeds { are_consecutive(result.periods) }
+  claim if succeeds { (result.slow is not none) == searches_runs }
+  claim if succeeds and result.slow is some(found) {
+    Drift.leak.picks(result.periods, found.leaks) and Drift.gain.picks(result.periods, found.gains)
   }
 
   periods = reconcile.periods(tank, dips, deliveries, sales)

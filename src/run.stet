@@ -15,9 +15,35 @@ pub spec fn are_apart(runs: [Run]) -> Bool {
   }
 }
 
+// Each period opens with the figure that the one before closed with.
+pub spec fn are_consecutive(periods: [Period]) -> Bool {
+  every i in 1..periods.size { periods[i].opening == periods[i - 1].closing }
+}
+
+// A run's loss and uncertainty as README.md gives them, in tenths of a liter.
+pub spec fn Run.loss(self, periods: [Period]) -> Int {
+  require @last < periods.size
+
+  periods[@first..@last + 1].sum(period => period.exact_loss())
+}
+
+pub spec fn Run.uncertainty(self, periods: [Period]) -> Int {
+  require @last < periods.size
+
+  periods[@first].opening.uncertainty.units
+    + periods[@first..@last + 1].sum(period => period.meter_uncertainty())
+    + periods[@last].closing.uncertainty.units
+}
+
 // Returns the run as one long period. The dips in between cancel, so they add no uncertainty.
 pub fn Run.total(self, periods: [Period]) -> Period {
   require @last < periods.size
+
+  claim result.from == periods[@first].from and result.to == periods[@last].to
+  claim result.uncertainty().units == @uncertainty(periods)
+  claim if are_consecutive(periods) { result.loss().units == @loss(periods) } by {
+    inner_dips_cancel(periods, self)
+  }
 
   inside = periods[@first..@last + 1]
   Period {
@@ -36,6 +62,23 @@ pub fn Run.total(self, periods: [Period]) -> Period {
   }
 }
 
+proof fn inner_dips_cancel(periods: [Period], run: Run) {
+  require run.last < periods.size and are_consecutive(periods)
+
+  decreases run.last
+
+  spec inside = periods[run.first..run.last + 1]
+  claim run.loss(periods)
+    == periods[run.first].opening.liters.units
+      + inside.sum(period => period.delivered.liters.units)
+      - inside.sum(period => period.sold.liters.units)
+      - periods[run.last].closing.liters.units
+
+  if run.first < run.last {
+    inner_dips_cancel(periods, Run { ..run, last: run.last - 1 })
+  }
+}
+
 // Liters for each 24 hours. Dips may be a millisecond apart, so this can be too large for a
 // Decimal.
 pub data DailyRate { tenths: i128 }
@@ -49,6 +92,9 @@ pub DailyRate is Shown {
 // Rounds to the nearest tenth. Halves go up, which for a gain is toward zero.
 pub fn loss_per_day(total: Period) -> DailyRate {
   require total.from < total.to
+
+  spec micros = (total.to - total.from).micros()
+  claim -micros < 2 * (result.tenths * micros - total.loss().units * 86_400_000_000) <= micros
 
   elapsed = i128((total.to - total.from).micros())
   scaled = i128(total.loss().units) * 24h.micros()
