@@ -4,7 +4,7 @@ import ./clock_time { ClockTime }
 import ./period { Period, Verdict }
 import ./reconcile { counted, is_in_order, is_inside_table, times_counted }
 import ./run { Run, are_consecutive, loss_per_day }
-import ./slow { Drift, SlowRuns }
+import ./slow { Drift, SlowRuns, no_leak_hides, some_run_leaks }
 import ./tank { Dip, Movement, Tank }
 import ./units { ReferenceTemperature }
 
@@ -114,7 +114,12 @@ pub fn Report.new(
     Drift.leak.picks(result.periods, found.leaks) and Drift.gain.picks(result.periods, found.gains)
   }
 
+  claim if succeeds and searches_runs { result.has_leak() == some_run_leaks(result.periods) } by {
+    if result.slow is some(found) { no_leak_hides(result.periods, found.leaks) }
+  }
+
   periods = reconcile.periods(tank, dips, deliveries, sales)
+  prove are_consecutive(periods)
   prove every time: Moment { times_counted(dips, time) <= 1 } by {
     reconcile.counted_once(dips, time)
   }
