@@ -9,7 +9,7 @@ import ./tank {
 import ./units { MeterTolerance, TableTolerance }
 
 pub type RoundedLiters = Decimal(1)
-const picoliters_per_tenth = picoliters_per_liter / 10
+pub const picoliters_per_tenth = picoliters_per_liter / 10
 
 // An estimate as it's printed. The verdict goes by these, so that a reader can check it by eye.
 pub data Figure { liters: RoundedLiters, uncertainty: RoundedLiters } where uncertainty >= 0

@@ -125,6 +125,35 @@ pub proof fn no_large_leak_is_missed(
   total_allows_the_truth(tank, sales, tank.tolerances.sales_meter, truth.sales)
 }
 
+pub spec fn Period.allows(self, tank: Tank, truth: Truth) -> Bool {
+  @opening.allows(true_stock(tank, truth.opening))
+    and @delivered.allows(true_total(tank, truth.deliveries))
+    and @sold.allows(true_total(tank, truth.sales))
+    and @closing.allows(true_stock(tank, truth.closing))
+}
+
+pub proof fn figures_allow_the_truth(
+  tank: Tank,
+  opening: Dip,
+  deliveries: [Movement],
+  sales: [Movement],
+  closing: Dip,
+  truth: Truth,
+) {
+  require tank.could_dip(opening, truth.opening) and tank.could_dip(closing, truth.closing)
+  require could_meter_all(tank, deliveries, tank.tolerances.delivery_meter, truth.deliveries)
+  require could_meter_all(tank, sales, tank.tolerances.sales_meter, truth.sales)
+
+  claim if Period.new(tank, opening, deliveries, sales, closing) returns period {
+    period.allows(tank, truth)
+  }
+
+  tank.stock_allows_the_truth(opening, truth.opening)
+  tank.stock_allows_the_truth(closing, truth.closing)
+  total_allows_the_truth(tank, deliveries, tank.tolerances.delivery_meter, truth.deliveries)
+  total_allows_the_truth(tank, sales, tank.tolerances.sales_meter, truth.sales)
+}
+
 proof fn total_allows_the_truth(
   tank: Tank,
   readings: [Movement],
