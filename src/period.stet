@@ -186,6 +186,34 @@ pub proof fn table_tolerance_raises_no_alarm(
     }
   }
 
+  table_tolerance_widens_period(tank, larger, opening, deliveries, sales, closing)
+}
+
+pub spec fn is_only_wider(now: Period, was: Period) -> Bool {
+  now.exact_loss() == was.exact_loss()
+    and now.meter_uncertainty() == was.meter_uncertainty()
+    and now.opening.uncertainty >= was.opening.uncertainty
+    and now.closing.uncertainty >= was.closing.uncertainty
+}
+
+pub proof fn table_tolerance_widens_period(
+  tank: Tank,
+  larger: TableTolerance,
+  opening: Dip,
+  deliveries: [Movement],
+  sales: [Movement],
+  closing: Dip,
+) {
+  require tank.curve.covers(opening.depth) and tank.curve.covers(closing.depth)
+  require tank.tolerances.strapping <= larger
+
+  spec looser = tank.with_table_tolerance(larger)
+  claim if Period.new(tank, opening, deliveries, sales, closing) returns was {
+    if Period.new(looser, opening, deliveries, sales, closing) returns now {
+      is_only_wider(now, was)
+    }
+  }
+
   tank.table_tolerance_only_widens(larger, opening)
   tank.table_tolerance_only_widens(larger, closing)
   table_tolerance_skips_meters(tank, larger, deliveries, tank.tolerances.delivery_meter)

@@ -1,17 +1,17 @@
 // Lays out the periods, and any slow leaks and gains, for a person to read.
-part true_run
+part looser_table, true_run
 
 import unicode
 import ./clock_time { ClockTime }
 import ./period {
-  Period, Truth, Verdict, could_meter_all, figures_allow_the_truth, picoliters_per_tenth, true_loss,
-  true_stock,
+  Period, Truth, Verdict, could_meter_all, figures_allow_the_truth, is_only_wider,
+  picoliters_per_tenth, table_tolerance_widens_period, true_loss, true_stock,
 }
 import ./reconcile { between, counted, is_in_order, is_inside_table, times_counted }
 import ./run { Run, are_consecutive, loss_per_day }
 import ./slow { Drift, SlowRuns, no_leak_hides, some_run_leaks }
 import ./tank { Dip, Movement, Tank, is_within }
-import ./units { ReferenceTemperature }
+import ./units { ReferenceTemperature, TableTolerance }
 
 table Column  | heading: Str  | align: unicode.Align {
   from        | "From"        | :left
