@@ -38,19 +38,4 @@ proof fn no_wider_run_leaks(now: [Period], was: [Period]) {
   require now.size == was.size and every i in 0..was.size { is_only_wider(now[i], was[i]) }
 
   claim some_run_leaks(was) or not some_run_leaks(now)
-
-  prove every run: Run {
-    if run.last < was.size {
-      run.loss(now) == run.loss(was) and run.uncertainty(now) >= run.uncertainty(was)
-    }
-  } by {
-    run_is_only_wider(now, was, run)
-  }
-}
-
-proof fn run_is_only_wider(now: [Period], was: [Period], run: Run) {
-  require now.size == was.size and every i in 0..was.size { is_only_wider(now[i], was[i]) }
-  require run.last < was.size
-
-  claim run.loss(now) == run.loss(was) and run.uncertainty(now) >= run.uncertainty(was)
 }

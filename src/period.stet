@@ -216,18 +216,4 @@ pub proof fn table_tolerance_widens_period(
 
   tank.table_tolerance_only_widens(larger, opening)
   tank.table_tolerance_only_widens(larger, closing)
-  table_tolerance_skips_meters(tank, larger, deliveries, tank.tolerances.delivery_meter)
-  table_tolerance_skips_meters(tank, larger, sales, tank.tolerances.sales_meter)
-}
-
-proof fn table_tolerance_skips_meters(
-  tank: Tank,
-  other: TableTolerance,
-  movements: [Movement],
-  meter: MeterTolerance,
-) {
-  spec changed = tank.with_table_tolerance(other)
-  claim metered_amount(changed, movements) == metered_amount(tank, movements)
-  claim metered_uncertainty(changed, movements, meter)
-    == metered_uncertainty(tank, movements, meter)
 }

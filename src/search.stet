@@ -43,18 +43,17 @@ pub fn best_runs(scores: [Score]) -> List<Run> {
   leads = find_leads(scores)
   var picks = List<Run>(), first = 0
   while first < scores.size {
-    invariant 0 <= first <= scores.size
-    invariant are_apart(picks)
     invariant every pick in picks { pick.last < first and qualifies(scores, pick) }
+
+    // A run that starts inside a pick, and has no start as good later on, ends within the pick's
+    // lead. So it can't beat the pick, and those starts can be skipped.
     invariant is_settled_before(scores, picks, first)
 
     last = leads[first].best_last
     if scores[first].is_allowed and scores[first].as_first + scores[last].as_last > 0 {
-      proof picking_settles(scores, picks, first, leads[first])
       picks.push(Run { first, last })
       first = last + 1
     } else {
-      proof skipping_settles(scores, picks, first, leads[first])
       first += 1
     }
   }
@@ -75,7 +74,8 @@ pub fn best_runs(scores: [Score]) -> List<Run> {
 // stop at before then, or the earliest of the best.
 data Lead { end: Int, best_last: Int }
 
-spec fn Lead.is_of(self, scores: [Score], first: Int) -> Bool {
+// All that's said above holds, except that the lead may go on past `end`.
+spec fn Lead.holds_so_far(self, scores: [Score], first: Int) -> Bool {
   0 <= first <= @best_last < @end <= scores.size
     and (every i in first + 1..@end {
       scores[i].is_allowed and scores[i].as_first < scores[first].as_first
@@ -85,7 +85,7 @@ spec fn Lead.is_of(self, scores: [Score], first: Int) -> Bool {
 }
 
 spec fn Lead.is_whole(self, scores: [Score], first: Int) -> Bool {
-  @is_of(scores, first)
+  @holds_so_far(scores, first)
     and (@end == scores.size
       or not scores[@end].is_allowed
       or scores[@end].as_first >= scores[first].as_first)
@@ -98,17 +98,15 @@ fn find_leads(scores: [Score]) -> List<Lead> {
 
   var leads = List.filled(scores.size, Lead { end: 0, best_last: 0 })
   for first in reverse 0..scores.size {
-    invariant leads.size == scores.size
     invariant every later in first..scores.size { leads[later].is_whole(scores, later) }
 
     var end = first + 1, best_last = first
     while end < scores.size
         and scores[end].is_allowed
         and scores[end].as_first < scores[first].as_first {
-      invariant Lead { end, best_last }.is_of(scores, first)
+      invariant Lead { end, best_last }.holds_so_far(scores, first)
 
       next = leads[end]
-      prove next.is_whole(scores, end)
       if scores[next.best_last].as_last > scores[best_last].as_last { best_last = next.best_last }
       end = next.end
     }

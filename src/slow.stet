@@ -1,4 +1,6 @@
 // Finds slow leaks and gains, which no one period shows but a run of them does.
+part no_hidden_leak
+
 import ./period { Period, RoundedLiters }
 import ./run { Run, are_apart, are_consecutive }
 import ./search { Score }
@@ -65,8 +67,6 @@ fn find(periods: [Period], drift: Drift) -> List<Run> {
       search.excess(scores, run) == drift.excess(periods, run)
         and search.qualifies(scores, run) == drift.qualifies(periods, run)
     }
-  } by {
-    run_adds_its_excess(periods, drift, run)
   }
 
   search.best_runs(scores)
@@ -86,13 +86,6 @@ spec fn is_score_of(score: Score, periods: [Period], drift: Drift, index: Int) -
     and score.as_last == drift.unexplained(periods[..index + 1]) - period.closing.uncertainty.units
 }
 
-proof fn run_adds_its_excess(periods: [Period], drift: Drift, run: Run) {
-  require run.last < periods.size
-
-  claim drift.unexplained(periods[..run.last + 1])
-    == drift.unexplained(periods[..run.first]) + drift.unexplained(periods[run.first..run.last + 1])
-}
-
 // `unexplained` is the drift so far, less what the meters can explain. A run's excess is what it
 // adds to that, less the uncertainty of its two dips.
 fn scored(periods: [Period], drift: Drift) -> List<Score> {
@@ -102,7 +95,6 @@ fn scored(periods: [Period], drift: Drift) -> List<Score> {
   var scores = List<Score>(), unexplained = 0
   for at, period in periods {
     invariant scores.size == at and unexplained == drift.unexplained(periods[..at])
-    invariant every i in 0..at { is_score_of(scores[i], periods, drift, i) }
 
     before = unexplained
     meters = period.delivered.uncertainty + period.sold.uncertainty
@@ -115,73 +107,4 @@ fn scored(periods: [Period], drift: Drift) -> List<Score> {
   }
 
   scores
-}
-
-pub spec fn some_run_leaks(periods: [Period]) -> Bool {
-  any run: Run {
-    run.last < periods.size and run.loss(periods) > run.uncertainty(periods)
-  }
-}
-
-pub spec fn some_period_leaks(periods: [Period]) -> Bool {
-  any period in periods { period.exact_loss() > 0 and not is_ok(period) }
-}
-
-// Searching only the periods that are `ok` misses nothing.
-pub proof fn no_leak_hides(periods: [Period], leaks: [Run]) {
-  require are_consecutive(periods) and Drift.leak.picks(periods, leaks)
-
-  spec is_flagged = some_period_leaks(periods) or not leaks.is_empty()
-  claim is_flagged == some_run_leaks(periods)
-
-  prove every i in 0..periods.size {
-    if periods[i].exact_loss() > 0 and not is_ok(periods[i]) { some_run_leaks(periods) }
-  } by {
-    prove periods[i..i + 1] == [periods[i]]
-    prove Drift.leak.excess(periods, Run { first: i, last: i }) > 0
-  }
-
-  if not leaks.is_empty() { prove Drift.leak.qualifies(periods, leaks[0]) }
-  prove every run: Run {
-    if run.last < periods.size and Drift.leak.excess(periods, run) > 0 { is_flagged }
-  } by {
-    excess_is_flagged(periods, leaks, run)
-  }
-}
-
-// A `GAIN` takes more from a run's excess than its two dips would, so if the run has any excess,
-// so has the part before that period or the part after it.
-proof fn excess_is_flagged(periods: [Period], leaks: [Run], run: Run) {
-  require are_consecutive(periods) and Drift.leak.picks(periods, leaks)
-  require run.last < periods.size and Drift.leak.excess(periods, run) > 0
-
-  decreases run.last - run.first
-
-  spec is_flagged = some_period_leaks(periods) or not leaks.is_empty()
-  claim is_flagged
-
-  prove every i in run.first..=run.last {
-    if not is_ok(periods[i]) { is_flagged }
-  } by {
-    splits_around(periods, run, i)
-    if i > run.first and Drift.leak.excess(periods, Run { ..run, last: i - 1 }) > 0 {
-      excess_is_flagged(periods, leaks, Run { ..run, last: i - 1 })
-    }
-
-    if i < run.last and Drift.leak.excess(periods, Run { ..run, first: i + 1 }) > 0 {
-      excess_is_flagged(periods, leaks, Run { ..run, first: i + 1 })
-    }
-  }
-
-  prove is_flagged or Drift.leak.qualifies(periods, run)
-}
-
-proof fn splits_around(periods: [Period], run: Run, i: Int) {
-  require run.first <= i <= run.last < periods.size
-
-  claim Drift.leak.unexplained(periods[run.first..run.last + 1])
-    == Drift.leak.unexplained(periods[run.first..i])
-      + periods[i].exact_loss()
-      - periods[i].meter_uncertainty()
-      + Drift.leak.unexplained(periods[i + 1..run.last + 1])
 }

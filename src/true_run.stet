@@ -75,7 +75,6 @@ proof fn run_allows_the_truth(tank: Tank, periods: [Period], truths: [Truth], ru
     (run.uncertainty(periods) - closing.uncertainty.units) * picoliters_per_tenth,
   )
 
-  prove periods[run.last].allows(tank, truths[run.last])
   if run.first < run.last {
     run_allows_the_truth(tank, periods, truths, Run { ..run, last: run.last - 1 })
   }
