@@ -1,5 +1,10 @@
 # Notes
 
+## Open question
+- Should the counts of leaks and gains have commas? The slow lines were to have them "as in the
+  other lines", but those have them only in the total: "Leak flagged in 1200 of 3,000 periods."
+  That's kept, with or without `--slow-leaks`, since reports without it have to be as before.
+
 ## Rules that must always hold
 1. A deeper dip never gives less fuel.
 2. A dip at a depth that's in the table gives exactly the table's volume.

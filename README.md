@@ -32,15 +32,15 @@ A period runs from one dip to the next, and its loss is opening + delivered − 
 | `LEAK` | The loss is greater than the uncertainty. Theft or an unrecorded sale looks the same. |
 | `GAIN` | The gain is greater than the uncertainty. Look for water or an unrecorded delivery. |
 
-It exits with 0 if no leak is flagged, 1 if one is, 2 if an option or a file is refused, and 3 if
-the report couldn't be written. If it's piped to a program that stops reading, it exits with 141.
-A crash gives 101, or 102 if memory ran out.
+It exits with 0 if no leak is flagged, 1 if a leak or a slow leak is, 2 if an option or a file is
+refused, and 3 if the report couldn't be written. If it's piped to a program that stops reading, it
+exits with 141. A crash gives 101, or 102 if memory ran out.
 
 ## Options
 
-All but `--reference` and `--table-tolerance` are required, and none can be given twice, so put all
-your sales in one file. Give each tolerance as the most that a reading can be off by, either way,
-including what's lost by reading to the nearest mark.
+All but `--reference`, `--table-tolerance` and `--slow-leaks` are required. None that takes a value
+can be given twice, so put all your sales in one file. Give each tolerance as the most that a
+reading can be off by, either way, including what's lost by reading to the nearest mark.
 
 | Option | Meaning | Range |
 |-|-|-|
@@ -50,6 +50,7 @@ including what's lost by reading to the nearest mark.
 | `--thermometer` | The tolerance of every temperature, in °C | 0 to 20 |
 | `--delivery-meter`, `--sales-meter` | Each meter's tolerance, in percent of its reading | 0 to 100 |
 | `--table-tolerance` | The most that the curve's volume can be off by at any depth, in liters, 0 by default | 0 to 1,000,000 |
+| `--slow-leaks` | Also search for [slow leaks](#slow-leaks) and gains | No value |
 
 ### Choosing the table's tolerance
 
@@ -93,7 +94,7 @@ columns are ignored. example/ has one of each.
   beside `sales.csv`, isn't recognized. Its rows would cancel out, and could raise or hide an alarm.
 - Depths go up to 100,000 mm and volumes to a billion liters, with up to three decimal places.
   Temperatures go from −100 to 200 °C, with up to two.
-- One faulty row, such as a dip outside the table, refuses the whole run, and its line is named.
+- One faulty row, such as a dip outside the table, stops the report, and its line is named.
 
 ## How it's worked out
 
@@ -119,8 +120,50 @@ by 46 liters, which is enough for a false alarm.
 4. Opening, delivered, sold and closing are each rounded to 0.1 liter, with halves going up, and
    their uncertainties are rounded up to cover that. The verdict goes by the printed figures.
 
-So a leak that's smaller than the uncertainty can go unflagged day after day. To look for a slow
-one, run again with only the first and last dips.
+## Slow leaks
+
+A leak that's smaller than a period's uncertainty can go unflagged day after day. `--slow-leaks`
+searches for one:
+
+    tmp/main --table example/table.csv --dips example/slow/dips.csv \
+      --deliveries example/slow/deliveries.csv --sales example/slow/sales.csv \
+      --expansion 0.00084 --dipstick 2 --thermometer 0.5 --delivery-meter 0.3 --sales-meter 0.25 \
+      --slow-leaks
+
+```text
+Liters at 15 °C
+
+From              To                Opening  Delivered    Sold  Closing  Loss  Uncertainty  Verdict
+2027-01-04 06:00  2027-01-05 06:00  28006.6        0.0  3059.5  24909.5  37.6        102.8  ok
+2027-01-05 06:00  2027-01-06 06:00  24909.5        0.0  3083.3  21757.2  69.0        104.0  ok
+2027-01-06 06:00  2027-01-07 06:00  21757.2    12055.4  2758.8  31013.7  40.1        141.2  ok
+2027-01-07 06:00  2027-01-07 20:00  31013.7        0.0  2032.8  28929.4  51.5         96.3  ok
+
+From              To                Periods   Loss  Uncertainty  Per day  Verdict
+2027-01-04 06:00  2027-01-07 20:00        4  198.2        165.9     55.3  SLOW LEAK
+
+In all: delivered 12055.4, sold 10934.4, loss 198.2, uncertainty 165.9.
+Slow leak flagged in 1 run.
+```
+
+A run is one or more consecutive periods. Its delivered, sold and loss are the sums of their printed
+figures. Its uncertainty is the sum of those of its first dip, its last dip, and each period's
+delivered and sold, as rounded in step 4. The dips in between cancel, so they add nothing.
+
+- Only runs whose periods are all `ok` are searched, so that one theft or unrecorded delivery can't
+  pass for a slow leak, or hide one.
+- A run's excess is its loss less its uncertainty. If any is above zero, the run with the greatest
+  is a `SLOW LEAK`, and a tie goes to the fewest periods. That's repeated among the runs that share
+  no period with one already found.
+- Each `SLOW GAIN`, such as water seeping in, is found by a separate search, with the gain in place
+  of the loss. It may share periods with a slow leak, and doesn't change the exit code.
+- "Per day" is the loss for each 24 hours between the run's two times, to the nearest 0.1 liter.
+  Halves go up, so −10.05 gives −10.0.
+- "In all" is the run from the first dip to the last, whatever its periods' verdicts.
+
+A run's dates and rate are estimates. They show where the evidence is strongest, and the leak may
+have begun earlier or later, or still be going on. The meters' uncertainty grows with every delivery
+and sale, so a leak that's slower than that can stay hidden however long it lasts.
 
 ## What's proved, and what's only tested
 
@@ -147,21 +190,30 @@ Proved, for all inputs in the ranges above:
   uncertainty, or more than twice the sum in step 3 plus 0.8 liters.
 - Raising the table's tolerance changes none of a period's liters, nor its loss. Its uncertainty can
   only grow, and its verdict either stays or becomes `ok`.
+- With `--slow-leaks`, the slow leaks and gains are exactly the runs that the rules above pick. No
+  period is in two slow leaks, or in two slow gains. Without it, there are none.
+- A run's loss, uncertainty and loss per day are worked out as above.
+- If the curve and every reading are within their tolerances, a run over which the tank lost nothing
+  is never a `SLOW LEAK`, and one over which it gained nothing is never a `SLOW GAIN`. If any run
+  truly lost more than twice its uncertainty, `--slow-leaks` flags some leak or slow leak.
+- Raising the table's tolerance never turns exit code 0 into 1. It may change which runs are
+  reported, or turn a period's `LEAK` or `GAIN` into part of a slow one.
 - A report is made only if all four files were accepted, and each is used for what its option says.
   None is made from a file with rows that's given by the same name as both deliveries and sales.
-- Once the report is written, the exit code is 1 if a period has a leak, and 0 if none has. Apart
-  from `--help`, nothing else gives 0 or 1. A refused file gives 2 and no report, and any failure to
-  write the report but a closed pipe gives 3.
+- Once the report is written, the exit code is 1 if there's a leak or a slow leak, and otherwise 0.
+  With `--slow-leaks`, it's 1 exactly when some run, between any two dips, has a loss greater than
+  its uncertainty. Apart from `--help`, nothing else gives 0 or 1. A refused file gives 2 and no
+  report, and any failure to write the report but a closed pipe gives 3.
 
 Where the proofs stop:
 
 - What's said of the true loss supposes that the correction describes your fuel. If the true level
   is past an end of the table, its volume has to be within the table's tolerance of that end's. True
   values are taken to be whole micrometers, milliliters and hundredths of a degree.
-- They start from the numbers as they were read, and end at each period's figures and verdict.
-  Of the report's text, only the "Not counted" line is proved.
-- They say nothing of a run that crashes. A period's totals are checked for overflow at run time,
-  and it would take over a hundred million rows of the largest size to stop the program that way.
+- They start from the numbers as they were read, and end at the figures and verdict of each period
+  and run. Of the report's text, only the "Not counted" line is proved.
+- They say nothing if the program crashes. Totals are checked for overflow as it runs, and it would
+  take over a hundred million rows of the largest size to stop it that way.
 
 Only tested:
 
@@ -171,6 +223,9 @@ Only tested:
   The whole command is run on drawn files, and each figure, each verdict and the exit code have to
   match a separate model exactly. Another test finds the milliliter at which that model's verdict
   changes, and checks both sides of it.
+- Laying out the table of runs and the "In all" line, and that line's delivered and sold. The whole
+  command is compared with a model that tries every run, on drawn tanks that drift.
 - A file with no rows is accepted as both deliveries and sales.
 - Whatever a file's other columns hold, every row is read or the file is refused.
 - A million sales over 3,000 periods give the right losses. They take under a second.
+- With `--slow-leaks`, 100,000 periods take under a second, even with 50,000 runs to report.
