@@ -711,3 +711,28 @@ test "a slow leak is found in a round tank, among deliveries and sales" with sce
       == CommandResult { stdout: "{periods}\n\nNo leak flagged in 4 periods.\n" }
   })
 }
+
+test "--slow-leaks may be given twice, since it has no value to drop" with scenarios {
+  with_depot(() => {
+    expect search_days("900 898 896", options: "--sales-meter 1 --slow-leaks")
+      == search_days("900 898 896")
+  })
+}
+
+test "the largest deliveries, a millisecond apart, still give a rate" with scenarios {
+  with_depot(() => {
+    times = ["2027-01-04 06:00", "2027-01-04 06:00:00.001", "2027-01-04 06:00:00.002"]
+    write_file("table.csv", "depth_mm,liters\n0,0\n100000,1000000000\n")
+    write_dips("{times[0]},100000,15\n{times[1]},80000,15\n{times[2]},60000,15\n")
+    write_movements("deliveries.csv", "{times[1]},1000000000,15\n".repeat(100))
+    write_movements("sales.csv", "")
+    result = run_command(
+      "{files} --expansion 0 --dipstick 10000 --thermometer 0 --delivery-meter 100 --sales-meter 0"
+        + " --slow-leaks"
+    )
+    expect result.exit_code == 1
+    expect result.stdout.contains(
+      "100400000000.0  100200000000.0  4337280000000000000.0  SLOW LEAK"
+    )
+  })
+}

@@ -41,3 +41,11 @@ reconcile --table-tolerance 1000000 > loose
 [ "$(tail -n 1 loose)" = "No leak flagged in 3,000 periods." ] || { tail -n 3 loose; exit 1; }
 added=$(paste out loose | awk '$22 == "ok" { printf "%.1f\n", $21 - $10 }' | sort -u)
 [ "$added" = "2000000.0" ] || { echo "unexpected uncertainty added: $added"; exit 1; }
+
+# The one leak isn't taken for a slow one, and the totals cover every sale.
+code=0
+reconcile --slow-leaks > searched || code=$?
+[ "$code" = 1 ] || { echo "a leak should still exit with 1, not $code"; exit 1; }
+grep -v '^In all: ' searched | diff out -
+grep -q '^In all: delivered 40128900.0, sold 40128900.0, loss 50000.0, ' searched ||
+  { tail -n 2 searched; exit 1; }
