@@ -1,14 +1,15 @@
 # Notes
 
 ## Open question
-- Should the counts of leaks and gains have commas? The slow lines were to have them "as in the
-  other lines", but those have them only in the total: "Leak flagged in 1200 of 3,000 periods."
-  That's kept, with or without `--slow-leaks`, since reports without it have to be as before.
+- Should a dip outside the table be accepted if the mean at its time is inside, as with 2999 and
+  3001 mm in a table that ends at 3000? Carrying on as if the mean had been written would accept it,
+  but SPEC.md and rule 3 refuse every dip outside the table. So it's refused, and its line is named.
 
 ## Rules that must always hold
 1. A deeper dip never gives less fuel.
 2. A dip at a depth that's in the table gives exactly the table's volume.
-3. A dip outside the table is refused, and every dip inside it is accepted.
+3. A dip outside the table is refused, even one of several at a time. No dip inside it is refused
+   for being too deep or too shallow.
 4. A period is flagged as a leak when its loss exceeds its combined uncertainty, and only then. A run
    is a slow leak only if its own loss exceeds its own uncertainty.
 5. A tank that lost nothing raises no alarm, however cold the night, as long as the curve is within
@@ -32,6 +33,12 @@
     themselves. No period is in two slow leaks, or in two slow gains.
 14. `--slow-leaks` never changes the table of periods. Without it, the report says nothing of runs,
     and the exit code goes by the periods alone.
+15. A report from repeated dips is the one that their means would give, whatever the order of the
+    rows at each time. A mean is rounded to 0.001 mm and 0.01 °C, with halves going up, and has the
+    uncertainty of one dip. A dip that's alone at its time is used as it's written.
+16. Two dips at one time that differ by more than twice the dipstick's or the thermometer's
+    tolerance refuse the file. So does a dip that's earlier than the one before, and so does having
+    fewer than two different times. A line that's named is always the file's own.
 
 ## Other rules that a user would notice
 - Two identical rows in the deliveries or the sales are two movements, and both count.
@@ -43,5 +50,8 @@
 - A quoted cell may have a line break, unless its row's cells also hold as many commas as separate
   them. That refuses the file, since it's what stray quotes such as ditto marks make of two rows.
 - A file with nothing in it is refused, because a failed export mustn't read as "no sales".
+- If several dips are outside the table, out of order or in disagreement, the first one's line is
+  named. One that both disagrees and is outside the table is said to disagree.
+- Every count in the lines below the tables has commas: "Leak flagged in 1,200 of 3,000 periods."
 - A run's rate that rounds to nothing is printed as `0.0`, even for a gain.
 - With `--slow-leaks`, 100,000 periods take no more than seconds, however many runs are reported.
