@@ -229,9 +229,15 @@ fn expected_lines(depot: Depot, rows: [Row]) -> List<Text> {
   var lines = rows.map(printed_row)
   lines.push("")
   lines.push(
-    if leaks > 0 { "Leak flagged in {leaks} of {total}." } else { "No leak flagged in {total}." }
+    if leaks > 0 {
+      "Leak flagged in {leaks.with_commas()} of {total}."
+    } else {
+      "No leak flagged in {total}."
+    }
   )
-  if gains > 0 { lines.push("Unexplained gain in {gains} of {total}.") }
+  if gains > 0 {
+    lines.push("Unexplained gain in {gains.with_commas()} of {total}.")
+  }
 
   deliveries = model.left_out(rows, depot.deliveries)
   sales = model.left_out(rows, depot.sales)

@@ -197,12 +197,18 @@ fn Report.summary(self) -> Text {
   total = @periods.size.with_noun("period", "periods")
   var lines = ""
   if not @has_leak() { lines.add("No leak flagged in {total}.\n") }
-  if leaks > 0 { lines.add("Leak flagged in {leaks} of {total}.\n") }
+  if leaks > 0 {
+    lines.add("Leak flagged in {leaks.with_commas()} of {total}.\n")
+  }
+
   if slow_leaks > 0 {
     lines.add("Slow leak flagged in {slow_leaks.with_noun("run", "runs")}.\n")
   }
 
-  if gains > 0 { lines.add("Unexplained gain in {gains} of {total}.\n") }
+  if gains > 0 {
+    lines.add("Unexplained gain in {gains.with_commas()} of {total}.\n")
+  }
+
   if slow_gains > 0 {
     lines.add("Slow gain in {slow_gains.with_noun("run", "runs")}.\n")
   }

@@ -29,6 +29,13 @@ test "each period has a line, and the verdicts are counted" {
     """
 }
 
+test "the counts of leaks and gains have commas" {
+  periods = List.filled(1200, day(1, 1000)) + List.filled(1800, day(2, 1040))
+  expect Report { reference: 15, periods }.render().ends_with(
+    "\nLeak flagged in 1,200 of 3,000 periods.\nUnexplained gain in 1,800 of 3,000 periods.\n"
+  )
+}
+
 test "a report with no leak says so" {
   report = Report { reference: 20, periods: [day(1, 1030)] }.render()
   expect report.starts_with("Liters at 20 °C\n")
