@@ -48,6 +48,10 @@ pub fn dip(depth: Depth, temperature: Temperature) -> Dip {
   Dip { time: Moment.epoch(), depth, temperature }
 }
 
+pub fn dip_at(hour: Int, depth: Depth, temperature: Temperature = 15) -> Dip {
+  Dip { time: Moment.epoch() + 1h * hour, depth, temperature }
+}
+
 pub fn movement(volume: Volume, temperature: Temperature) -> Movement {
   Movement { time: Moment.epoch(), volume, temperature }
 }

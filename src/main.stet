@@ -4,6 +4,7 @@ import io
 import system
 import ./correction { Correction }
 import ./curve { Curve }
+import ./readings
 import ./records { Numbered, Refusal }
 import ./report { Report }
 import ./tank { Dip, Movement, Tank, Tolerances }
@@ -121,9 +122,11 @@ fn reconcile_files(options: Options) -> Report {
   }
 
   tank = Tank { curve, correction: options.correction(), tolerances: options.tolerances() }
-  Report(tank, dips.rows, deliveries, sales, options.slow_leaks) catch problem {
+  readings.check_dips(curve, dips.rows) catch problem {
     fail refusal_in(options.dips, records.dip_refusal(dips, curve, problem))
   }
+
+  Report(tank, dips.rows, deliveries, sales, options.slow_leaks)
 }
 
 // Prints the message on standard error, with any control characters escaped.

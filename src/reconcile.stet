@@ -3,9 +3,6 @@ import ./curve { Curve }
 import ./period { Period }
 import ./tank { Dip, Movement, Tank }
 
-// An index names the dip that's refused.
-pub type DipProblem = too_few | outside_table(index: Int) | not_later(index: Int)
-
 pub spec fn is_in_order(dips: [Dip]) -> Bool {
   every later in 0..dips.size {
     every earlier in 0..later { dips[earlier].time < dips[later].time }
@@ -18,25 +15,28 @@ pub spec fn is_inside_table(curve: Curve, dips: [Dip]) -> Bool {
   }
 }
 
+pub spec fn can_reconcile(curve: Curve, dips: [Dip]) -> Bool {
+  dips.size >= 2 and is_in_order(dips) and is_inside_table(curve, dips)
+}
+
 pub spec fn between(opening: Dip, closing: Dip, movements: [Movement]) -> [Movement] {
   movements.filter(movement => opening.time < movement.time <= closing.time)
 }
 
 pub fn periods(tank: Tank, dips: [Dip], deliveries: [Movement], sales: [Movement]) -> List<Period> {
-  claim succeeds == (dips.size >= 2 and is_in_order(dips) and is_inside_table(tank.curve, dips))
-  claim if succeeds {
-    result.size == dips.size - 1 and every i in 0..result.size {
-      result[i] == Period(
-        tank,
-        dips[i],
-        between(dips[i], dips[i + 1], deliveries),
-        between(dips[i], dips[i + 1], sales),
-        dips[i + 1],
-      )
-    }
+  proved require can_reconcile(tank.curve, dips)
+
+  claim result.size == dips.size - 1
+  claim every i in 0..result.size {
+    result[i] == Period(
+      tank,
+      dips[i],
+      between(dips[i], dips[i + 1], deliveries),
+      between(dips[i], dips[i + 1], sales),
+      dips[i + 1],
+    )
   }
 
-  check_dips(tank.curve, dips)
   delivered = by_period(dips, deliveries)
   sold = by_period(dips, sales)
   List.filled_by(dips.size - 1, i => Period(tank, dips[i], delivered[i], sold[i], dips[i + 1]))
@@ -96,18 +96,6 @@ proof fn periods_share_out(dips: [Dip], movements: [Movement], last: Int) {
     == between(dips[0], dips[last], movements).size
 
   if last > 0 { periods_share_out(dips, movements, last - 1) }
-}
-
-// Dips that are out of order aren't sorted, since a mistyped date would then look like a leak.
-fn check_dips(curve: Curve, dips: [Dip]) {
-  claim succeeds == (dips.size >= 2 and is_in_order(dips) and is_inside_table(curve, dips))
-
-  for index, dip in dips {
-    if not curve.covers(dip.depth) { fail DipProblem.outside_table(index) }
-    if index > 0 and dip.time <= dips[index - 1].time { fail DipProblem.not_later(index) }
-  }
-
-  if dips.size < 2 { fail DipProblem.too_few }
 }
 
 fn by_period(dips: [Dip], movements: [Movement]) -> List<List<Movement>> {

@@ -1,9 +1,5 @@
-import ./fixtures { dip, movement, perfect, upright_tank }
-import ./units { Depth, Volume }
-
-fn dip_at(hour: Int, depth: Depth) -> Dip {
-  Dip { ..dip(depth, 15), time: Moment.epoch() + 1h * hour }
-}
+import ./fixtures { dip_at, movement, perfect, upright_tank }
+import ./units { Volume }
 
 fn moved_at(hour: Int, volume: Volume) -> Movement {
   Movement { ..movement(volume, 15), time: Moment.epoch() + 1h * hour }
@@ -17,19 +13,8 @@ test "each dip closes one period and opens the next" {
   expect found[0].to == found[1].from
 }
 
-test "it takes two dips to make a period" {
-  expect idle_periods([]) fails :too_few
-  expect idle_periods([dip_at(0, 300)]) fails :too_few
-}
-
-test "a dip outside the table is refused" {
+test "a period may run from one end of the table to the other" {
   expect idle_periods([dip_at(0, 0), dip_at(1, 3000)]).size == 1
-  expect idle_periods([dip_at(0, 0), dip_at(1, 3000.001)]) fails :outside_table(1)
-}
-
-test "dips that are out of order, or at the same time, are refused" {
-  expect idle_periods([dip_at(1, 5), dip_at(3, 5), dip_at(2, 5)]) fails :not_later(2)
-  expect idle_periods([dip_at(1, 5), dip_at(1, 5)]) fails :not_later(1)
 }
 
 test "movements come in any order, and one at the time of a dip is before that dip" {

@@ -4,7 +4,7 @@ import csv
 import system
 import ./clock_time { ClockTime }
 import ./curve { Curve, Entry }
-import ./reconcile { DipProblem }
+import ./readings { DipProblem }
 import ./tank { Dip, Movement }
 import ./units { Depth, Temperature, Volume }
 

@@ -7,7 +7,7 @@ import ./period {
   Period, Truth, Verdict, could_meter_all, figures_allow_the_truth, is_only_wider,
   picoliters_per_tenth, table_tolerance_widens_period, true_loss, true_stock,
 }
-import ./reconcile { between, counted, is_in_order, is_inside_table, times_counted }
+import ./reconcile { between, can_reconcile, counted, times_counted }
 import ./run { Run, are_consecutive, loss_per_day }
 import ./slow { Drift, SlowRuns, no_leak_hides, some_run_leaks }
 import ./tank { Dip, Movement, Tank, is_within }
@@ -101,25 +101,22 @@ pub fn Report.new(
   sales: [Movement],
   searches_runs: Bool = false,
 ) -> Report {
-  claim succeeds == (dips.size >= 2 and is_in_order(dips) and is_inside_table(tank.curve, dips))
-  claim if succeeds { result.reference == tank.correction.reference }
-  claim if succeeds {
-    result.periods == reconcile.periods(tank, dips, deliveries, sales)
-  }
+  proved require can_reconcile(tank.curve, dips)
+
+  claim result.reference == tank.correction.reference
+  claim result.periods == reconcile.periods(tank, dips, deliveries, sales)
 
   // Each delivery and sale is either in one period or in the "Not counted" line, and never both.
-  claim if succeeds {
-    is_accounted_for(dips, deliveries, result.uncounted_deliveries)
-      and is_accounted_for(dips, sales, result.uncounted_sales)
-  }
+  claim is_accounted_for(dips, deliveries, result.uncounted_deliveries)
+    and is_accounted_for(dips, sales, result.uncounted_sales)
 
-  claim if succeeds { are_consecutive(result.periods) }
-  claim if succeeds { (result.slow is not none) == searches_runs }
-  claim if succeeds and result.slow is some(found) {
+  claim are_consecutive(result.periods)
+  claim (result.slow is not none) == searches_runs
+  claim if result.slow is some(found) {
     Drift.leak.picks(result.periods, found.leaks) and Drift.gain.picks(result.periods, found.gains)
   }
 
-  claim if succeeds and searches_runs { result.has_leak() == some_run_leaks(result.periods) } by {
+  claim if searches_runs { result.has_leak() == some_run_leaks(result.periods) } by {
     if result.slow is some(found) { no_leak_hides(result.periods, found.leaks) }
   }
 

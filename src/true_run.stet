@@ -37,6 +37,7 @@ pub proof fn slow_verdict_is_sound(
   truths: [Truth],
   run: Run,
 ) {
+  require can_reconcile(tank.curve, dips)
   require could_read(tank, dips, deliveries, sales, truths) and run.last < truths.size
 
   spec lost = true_run_loss(tank, truths, run)
