@@ -95,7 +95,9 @@ fn reconcile_files(options: Options) -> Report {
   claim before Report.new(tank, dips, deliveries, sales, _) {
     (any load<Curve>(file, _) returned curve { file == options.strapping and curve == tank.curve })
       and (any load<Numbered<Dip>>(file, _) returned found {
-        file == options.dips and found.rows == dips
+        file == options.dips and any readings.mean_dips(used, rows) returned means {
+          used == tank and rows == found.rows and means == dips
+        }
       })
       and (any load<List<Movement>>(file, _) returned found {
         file == options.deliveries and found == deliveries
@@ -113,7 +115,7 @@ fn reconcile_files(options: Options) -> Report {
   }
 
   curve = load(options.strapping, records.read_table)
-  dips = load(options.dips, records.read_dips)
+  written = load(options.dips, records.read_dips)
   deliveries = load(options.deliveries, records.read_movements)
   sales = load(options.sales, records.read_movements)
   if options.deliveries.text() == options.sales.text() and deliveries.size + sales.size > 0 {
@@ -122,11 +124,11 @@ fn reconcile_files(options: Options) -> Report {
   }
 
   tank = Tank { curve, correction: options.correction(), tolerances: options.tolerances() }
-  readings.check_dips(curve, dips.rows) catch problem {
-    fail refusal_in(options.dips, records.dip_refusal(dips, curve, problem))
+  dips = readings.mean_dips(tank, written.rows) catch problem {
+    fail refusal_in(options.dips, records.dip_refusal(written, curve, problem))
   }
 
-  Report(tank, dips.rows, deliveries, sales, options.slow_leaks)
+  Report(tank, dips, deliveries, sales, options.slow_leaks)
 }
 
 // Prints the message on standard error, with any control characters escaped.

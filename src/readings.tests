@@ -1,18 +1,42 @@
 import ./fixtures { dip_at, perfect, upright_tank }
+import ./tank { Tolerances }
 
-fn check(dips: [Dip]) { check_dips(upright_tank(perfect).curve, dips) }
-
-test "it takes two dips to make a period" {
-  expect check([]) fails :too_few
-  expect check([dip_at(0, 300)]) fails :too_few
+fn means(readings: [Dip]) -> List<Dip> {
+  mean_dips(upright_tank(Tolerances { ..perfect, dipstick: 2, thermometer: 0.5 }), readings)
 }
 
-test "a dip outside the table is refused" {
-  check([dip_at(0, 0), dip_at(1, 3000)])
-  expect check([dip_at(0, 0), dip_at(1, 3000.001)]) fails :outside_table(1)
+test "it takes two different times to make a period" {
+  expect means([]) fails :too_few
+  expect means([dip_at(0, 300)]) fails :too_few
+  expect means([dip_at(1, 5), dip_at(1, 5)]) fails :too_few
 }
 
-test "dips that are out of order, or at the same time, are refused" {
-  expect check([dip_at(1, 5), dip_at(3, 5), dip_at(2, 5)]) fails :not_later(2)
-  expect check([dip_at(1, 5), dip_at(1, 5)]) fails :not_later(1)
+test "a dip outside the table is refused, even if the mean at its time is inside" {
+  expect means([dip_at(0, 0), dip_at(1, 3000)]).size == 2
+  expect means([dip_at(0, 0), dip_at(1, 3000.001)]) fails :outside_table(1)
+  expect means([dip_at(0, 0), dip_at(1, 2998), dip_at(1, 3000.001)]) fails :outside_table(2)
+}
+
+test "dips that are out of order are refused, even if they go back to a time that has dips" {
+  expect means([dip_at(1, 5), dip_at(3, 5), dip_at(2, 5)]) fails :earlier(2)
+  expect means([dip_at(1, 5), dip_at(1, 5), dip_at(3, 5), dip_at(1, 5)]) fails :earlier(3)
+}
+
+test "the dips at each time become their mean, and every one has the same weight" {
+  expect means([
+    dip_at(0, 10, 4),
+    dip_at(0, 10, 4),
+    dip_at(0, 13, 4.9),
+    dip_at(1, 20),
+    dip_at(2, 31),
+    dip_at(2, 30),
+  ]) == [dip_at(0, 11, 4.3), dip_at(1, 20), dip_at(2, 30.5)]
+}
+
+test "a mean is rounded to the nearest, and halves go up" {
+  expect mean([dip_at(0, 5, 3.01), dip_at(0, 5.001, 3.02)]) == dip_at(0, 5.001, 3.02)
+  expect mean([dip_at(0, 0, -3.01), dip_at(0, 0.001, -3.02)]) == dip_at(0, 0.001, -3.01)
+  expect mean([dip_at(0, 5, 0), dip_at(0, 5, -0.01)]) == dip_at(0, 5, 0)
+  expect mean([dip_at(0, 5, -3), dip_at(0, 5, -3.01), dip_at(0, 5.001, -3.01)])
+    == dip_at(0, 5, -3.01)
 }

@@ -53,8 +53,11 @@ pub fn read_dips(text: Str) -> Numbered<Dip> {
 
 pub fn dip_refusal(dips: Numbered<Dip>, curve: Curve, problem: DipProblem) -> Refusal {
   match problem {
-    :too_few => Refusal { message: "it takes at least two dips to make a period" }
-    :not_later(index) => dips.refusal(index, "each dip must be later than the one before")
+    :too_few => {
+      repeats = if dips.rows.size > 1 { ", and those at one time count as one" } else { "" }
+      Refusal { message: "it takes at least two dips to make a period{repeats}" }
+    }
+    :earlier(index) => dips.refusal(index, "each dip must be later than the one before")
     :outside_table(index) => {
       depth = depth_text(dips.rows[index].depth)
       range = "{depth_text(curve.shallowest())} to {depth_text(curve.deepest())}"
