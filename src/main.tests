@@ -901,3 +901,23 @@ test "after repeated dips, the line that's named is still the file's own" with s
       == refused("dips.csv: a dip of 3001 mm is outside the table (0 mm to 3000 mm), on line 8")
   })
 }
+
+test "dips at one time that disagree are refused" with scenarios {
+  depths = """
+    2027-01-04 06:00,2000,15
+    2027-01-05 06:00,1998,15
+    2027-01-05 06:00,2000,15
+    2027-01-05 06:00,2002.001,15
+    """
+  temperatures = """
+    2027-01-04 06:00,2000,15
+    2027-01-04 06:00,2000,16.01
+    2027-01-05 06:00,2000,15
+    """
+  with_depot(() => {
+    expect run_repeats(depths)
+      == refused("dips.csv: dips at one time disagree by more than twice --dipstick, on line 5")
+    expect run_repeats(temperatures)
+      == refused("dips.csv: dips at one time disagree by more than twice --thermometer, on line 3")
+  })
+}

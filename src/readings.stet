@@ -5,12 +5,32 @@ import ./tank { Dip, Tank }
 import ./units { Degrees, Millimeters }
 
 // An index names the reading that's refused.
-pub type DipProblem = too_few | outside_table(index: Int) | earlier(index: Int)
+pub type DipProblem =
+  | too_few
+  | outside_table(index: Int)
+  | earlier(index: Int)
+  | depth_disagrees(index: Int)
+  | temperature_disagrees(index: Int)
 
-// Each reading is inside the table, and none is earlier than one above it.
+spec fn depths_disagree(tank: Tank, one: Dip, other: Dip) -> Bool {
+  one.time == other.time
+    and (one.depth.units - other.depth.units).abs() > 2 * tank.tolerances.dipstick.units
+}
+
+spec fn temperatures_disagree(tank: Tank, one: Dip, other: Dip) -> Bool {
+  one.time == other.time
+    and (one.temperature.units - other.temperature.units).abs()
+      > 2 * tank.tolerances.thermometer.units
+}
+
+// Each reading is inside the table, and is neither earlier than one above it nor at odds with it.
 pub spec fn are_sound(tank: Tank, readings: [Dip]) -> Bool {
   is_inside_table(tank.curve, readings) and every later in 0..readings.size {
-    every earlier in 0..later { readings[earlier].time <= readings[later].time }
+    every earlier in 0..later {
+      readings[earlier].time <= readings[later].time
+        and not depths_disagree(tank, readings[earlier], readings[later])
+        and not temperatures_disagree(tank, readings[earlier], readings[later])
+    }
   }
 }
 
@@ -34,11 +54,38 @@ pub fn mean_dips(tank: Tank, readings: [Dip]) -> List<Dip> {
 fn check_readings(tank: Tank, readings: [Dip]) {
   claim succeeds == are_sound(tank, readings)
 
+  var depths = Spread(0), temperatures = Spread(0)
   for index, reading in readings {
+    if index > 0 and reading.time == readings[index - 1].time {
+      depths.include(reading.depth.units)
+      temperatures.include(reading.temperature.units)
+    } else {
+      depths = Spread(reading.depth.units)
+      temperatures = Spread(reading.temperature.units)
+    }
+
+    if depths.exceeds(tank.tolerances.dipstick.units) { fail DipProblem.depth_disagrees(index) }
+    if temperatures.exceeds(tank.tolerances.thermometer.units) {
+      fail DipProblem.temperature_disagrees(index)
+    }
+
     if not tank.curve.covers(reading.depth) { fail DipProblem.outside_table(index) }
     if index > 0 and reading.time < readings[index - 1].time { fail DipProblem.earlier(index) }
   }
 }
+
+// The extremes of the readings at one time, which saves comparing every pair.
+data Spread { least: Int, most: Int }
+
+fn Spread.new(value: Int) -> Spread { Spread { least: value, most: value } }
+
+fn Spread.include(edit self, value: Int) {
+  @least = min(@least, value)
+  @most = max(@most, value)
+}
+
+// One reading may be high by the whole tolerance, and another low.
+fn Spread.exceeds(self, tolerance: Int) -> Bool { @most - @least > 2 * tolerance }
 
 fn mean(repeats: [Dip]) -> Dip {
   require repeats.size > 0

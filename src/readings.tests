@@ -40,3 +40,27 @@ test "a mean is rounded to the nearest, and halves go up" {
   expect mean([dip_at(0, 5, -3), dip_at(0, 5, -3.01), dip_at(0, 5.001, -3.01)])
     == dip_at(0, 5, -3.01)
 }
+
+fn at_depths(depths: [Millimeters]) -> List<Dip> { means(depths.map(depth => dip_at(0, depth))) }
+
+test "the first dip that disagrees with any earlier one is named, and not just with its neighbor" {
+  expect at_depths([10, 12, 14, 14.001, 99]) fails :depth_disagrees(3)
+  expect at_depths([12, 14, 12, 10, 9.999]) fails :depth_disagrees(4)
+  temperatures: List<Degrees> = [0, 0.5, -0.5, 0, -0.51]
+  expect means(temperatures.map(one => dip_at(0, 5, one))) fails :temperature_disagrees(4)
+}
+
+test "with perfect instruments, only equal dips may share a time" {
+  tank = upright_tank(perfect)
+  start = [dip_at(0, 9, 3), dip_at(1, 5)]
+  expect mean_dips(tank, start + [dip_at(1, 5)]) == start
+  expect mean_dips(tank, start + [dip_at(1, 5.001)]) fails :depth_disagrees(2)
+  expect mean_dips(tank, start + [dip_at(1, 5, 15.01)]) fails :temperature_disagrees(2)
+}
+
+test "of several faults the first is named, and a dip that has two is said to disagree" {
+  expect means([dip_at(0, 3001), dip_at(0, 300)]) fails :outside_table(0)
+  expect means([dip_at(0, 300), dip_at(0, 3001)]) fails :depth_disagrees(1)
+  expect means([dip_at(1, 5), dip_at(1, 50), dip_at(0, 5)]) fails :depth_disagrees(1)
+  expect means([dip_at(1, 5), dip_at(2, 5), dip_at(1, 50)]) fails :earlier(2)
+}

@@ -58,6 +58,12 @@ pub fn dip_refusal(dips: Numbered<Dip>, curve: Curve, problem: DipProblem) -> Re
       Refusal { message: "it takes at least two dips to make a period{repeats}" }
     }
     :earlier(index) => dips.refusal(index, "each dip must be later than the one before")
+    :depth_disagrees(index) => {
+      dips.refusal(index, "dips at one time disagree by more than twice --dipstick")
+    }
+    :temperature_disagrees(index) => {
+      dips.refusal(index, "dips at one time disagree by more than twice --thermometer")
+    }
     :outside_table(index) => {
       depth = depth_text(dips.rows[index].depth)
       range = "{depth_text(curve.shallowest())} to {depth_text(curve.deepest())}"
