@@ -85,3 +85,32 @@ pub fn draw_depot(scale: Scale, seed: u64, most_dips: Int = 6) -> Depot {
   sales = draw_movements(edit rng, scale, dips)
   Depot { tank, dips, deliveries, sales }
 }
+
+// Draws a number that's within the tolerance, and now and then one that's just past it.
+fn draw_error(edit rng: random.Rng, tolerance: Int, may_slip: Bool) -> Int {
+  sign = [-1, 1][rng.below(2)]
+  if may_slip and rng.below(8) == 0 { return sign * (tolerance + 1) }
+  sign * if rng.below(2) == 0 { tolerance } else { draw(edit rng, 0, tolerance) }
+}
+
+// Reads each of the depot's dips up to six times. Without slips, the rows are always accepted.
+pub fn draw_repeats(edit rng: random.Rng, depot: Depot, may_slip: Bool) -> List<Dip> {
+  curve = depot.tank.curve
+  limits = depot.tank.tolerances
+  var rows = List<Dip>()
+  for dip in depot.dips {
+    for _ in 0..draw(edit rng, 1, 6) {
+      depth = dip.depth + Millimeters.units(draw_error(edit rng, limits.dipstick.units, may_slip))
+      warming = Degrees.units(draw_error(edit rng, limits.thermometer.units, may_slip))
+      may_leave_table = may_slip and rng.below(8) == 0
+      inside = depth.clamp(curve.shallowest(), curve.deepest())
+      rows.push(Dip {
+        time: if may_slip and rng.below(40) == 0 { dip.time - 1ms } else { dip.time },
+        depth: if may_leave_table { depth.clamp(0, 100_000) } else { inside },
+        temperature: (dip.temperature + warming).clamp(-100, 200),
+      })
+    }
+  }
+
+  rows
+}

@@ -1,4 +1,5 @@
 // These tests run the real main on a simulated machine.
+import random
 import time
 import server/scenarios { CommandResult, run_command, start_command, write_file }
 import ./depots { Depot, Scale }
@@ -919,5 +920,22 @@ test "dips at one time that disagree are refused" with scenarios {
       == refused("dips.csv: dips at one time disagree by more than twice --dipstick, on line 5")
     expect run_repeats(temperatures)
       == refused("dips.csv: dips at one time disagree by more than twice --thermometer, on line 3")
+  })
+}
+
+test "repeated dips give their means' report, whatever their order" (scale: Scale, seed: u64)
+    with scenarios {
+  depot = depots.draw_depot(scale, seed)
+  var rng = random.new(seed)
+  options = ["", "--slow-leaks"][rng.below(2)]
+  rows = depots.draw_repeats(edit rng, depot, may_slip: false)
+  var shuffled = copy rows
+  rng.shuffle(edit shuffled)
+  shuffled.sort_by(row => row.time)
+  with_depot(() => {
+    by_hand = run_on(Depot { ..depot, dips: model.expected_means(rows) }, options)
+    expect by_hand.stderr == ""
+    expect run_on(Depot { ..depot, dips: rows }, options) == by_hand
+    expect run_on(Depot { ..depot, dips: shuffled }, options) == by_hand
   })
 }
