@@ -1,6 +1,7 @@
 // Checks the dips as they were written down, and takes the mean of those that share a time.
-import ./curve { Curve }
-import ./reconcile { can_reconcile, is_inside_table }
+part mean_rules
+
+import ./reconcile { can_reconcile, is_in_order, is_inside_table }
 import ./tank { Dip, Tank }
 import ./units { Degrees, Millimeters }
 
@@ -12,39 +13,30 @@ pub type DipProblem =
   | depth_disagrees(index: Int)
   | temperature_disagrees(index: Int)
 
-spec fn depths_disagree(tank: Tank, one: Dip, other: Dip) -> Bool {
-  one.time == other.time
-    and (one.depth.units - other.depth.units).abs() > 2 * tank.tolerances.dipstick.units
-}
-
-spec fn temperatures_disagree(tank: Tank, one: Dip, other: Dip) -> Bool {
-  one.time == other.time
-    and (one.temperature.units - other.temperature.units).abs()
-      > 2 * tank.tolerances.thermometer.units
-}
-
-// Each reading is inside the table, and is neither earlier than one above it nor at odds with it.
-pub spec fn are_sound(tank: Tank, readings: [Dip]) -> Bool {
-  is_inside_table(tank.curve, readings) and every later in 0..readings.size {
-    every earlier in 0..later {
-      readings[earlier].time <= readings[later].time
-        and not depths_disagree(tank, readings[earlier], readings[later])
-        and not temperatures_disagree(tank, readings[earlier], readings[later])
-    }
-  }
-}
-
-pub spec fn has_two_times(readings: [Dip]) -> Bool {
-  any reading in readings { reading.time != readings[0].time }
-}
-
 // Returns one dip for each time.
 pub fn mean_dips(tank: Tank, readings: [Dip]) -> List<Dip> {
   claim succeeds == (are_sound(tank, readings) and has_two_times(readings))
-  claim if succeeds { can_reconcile(tank.curve, result) }
+  claim if succeeds {
+    are_means(result, readings) and can_reconcile(tank.curve, result)
+  }
+
+  claim if fails DipProblem(problem) { is_first_problem(problem, tank, readings) }
 
   check_readings(tank, readings)
-  dips = readings.chunks_by(reading => reading.time).map(mean)
+  groups = readings.chunks_by(reading => reading.time)
+  proof chunks_are_by_time(readings)
+  dips = groups.map(mean)
+  prove every i in 0..dips.size { is_mean_of(dips[i], groups[i]) }
+  prove are_means(dips, readings)
+  prove every i in 0..dips.size { tank.curve.covers(dips[i].depth) } by {
+    mean_depth_is_between(
+      dips[i],
+      groups[i],
+      tank.curve.shallowest().units,
+      tank.curve.deepest().units,
+    )
+  }
+
   if dips.size < 2 { fail DipProblem.too_few }
   dips
 }
@@ -53,9 +45,18 @@ pub fn mean_dips(tank: Tank, readings: [Dip]) -> List<Dip> {
 // aren't sorted, since a mistyped date would then look like a leak.
 fn check_readings(tank: Tank, readings: [Dip]) {
   claim succeeds == are_sound(tank, readings)
+  claim if fails DipProblem(problem) {
+    problem != :too_few and is_first_problem(problem, tank, readings)
+  }
 
   var depths = Spread(0), temperatures = Spread(0)
   for index, reading in readings {
+    invariant are_sound(tank, readings[..index])
+    invariant if index > 0 {
+      depths.spans(readings[..index], dip => dip.depth.units)
+        and temperatures.spans(readings[..index], dip => dip.temperature.units)
+    }
+
     if index > 0 and reading.time == readings[index - 1].time {
       depths.include(reading.depth.units)
       temperatures.include(reading.temperature.units)
@@ -77,6 +78,18 @@ fn check_readings(tank: Tank, readings: [Dip]) {
 // The extremes of the readings at one time, which saves comparing every pair.
 data Spread { least: Int, most: Int }
 
+// Its ends are the least and the most of the readings that have the last one's time.
+spec fn Spread.spans(self, readings: [Dip], value: fn(Dip) -> Int) -> Bool {
+  require readings.size > 0
+
+  time = readings[readings.size - 1].time
+  (every dip in readings {
+    if dip.time == time { @least <= value(dip) <= @most }
+  })
+    and (any dip in readings { dip.time == time and value(dip) == @least })
+    and (any dip in readings { dip.time == time and value(dip) == @most })
+}
+
 fn Spread.new(value: Int) -> Spread { Spread { least: value, most: value } }
 
 fn Spread.include(edit self, value: Int) {
@@ -89,6 +102,8 @@ fn Spread.exceeds(self, tolerance: Int) -> Bool { @most - @least > 2 * tolerance
 
 fn mean(repeats: [Dip]) -> Dip {
   require repeats.size > 0
+
+  claim result.time == repeats[0].time and is_mean_of(result, repeats)
 
   depths = repeats.sum(dip => dip.depth.units)
   temperatures = repeats.sum(dip => dip.temperature.units)
