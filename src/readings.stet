@@ -1,8 +1,8 @@
 // Checks the dips as they were written down, and takes the mean of those that share a time.
-part mean_rules
+part mean_rules, true_mean
 
 import ./reconcile { can_reconcile, is_in_order, is_inside_table }
-import ./tank { Dip, Tank }
+import ./tank { Dip, Tank, TrueDip }
 import ./units { Degrees, Millimeters }
 
 // An index names the reading that's refused.
