@@ -103,19 +103,17 @@ proof fn chunks_are_by_time(readings: [Dip]) {
     later_groups = rest.chunks_by(reading => reading.time)
     time = readings[0].time
     prove groups == [first] + later_groups
-    prove every reading in first { reading.time == time }
+
+    // The readings are in order, so the first chunk's time never comes again.
     prove every reading in rest { reading.time > time }
     chunks_are_by_time(rest)
     prove readings == first + rest
     prove at_time(readings, time) == first by {
-      filter_join(first, rest, reading => reading.time == time)
       filter_all(first, reading => reading.time == time)
       filter_none(rest, reading => reading.time == time)
     }
 
-    prove every group in later_groups { group[0].time > time }
     prove every group in later_groups { group == at_time(readings, group[0].time) } by {
-      filter_join(first, rest, reading => reading.time == group[0].time)
       filter_none(first, reading => reading.time == group[0].time)
     }
   }

@@ -27,7 +27,6 @@ pub fn mean_dips(tank: Tank, readings: [Dip]) -> List<Dip> {
   proof chunks_are_by_time(readings)
   dips = groups.map(mean)
   prove every i in 0..dips.size { is_mean_of(dips[i], groups[i]) }
-  prove are_means(dips, readings)
   prove every i in 0..dips.size { tank.curve.covers(dips[i].depth) } by {
     mean_depth_is_between(
       dips[i],

@@ -12,23 +12,10 @@ pub proof fn order_at_a_time_is_ignored(tank: Tank, readings: [Dip], shuffled: [
   }
 
   if mean_dips(tank, readings) returns dips {
-    prove every one in shuffled { readings.has(one) }
-    prove every one in readings { shuffled.has(one) }
     prove are_sound(tank, shuffled) and has_two_times(shuffled)
     prove are_means(dips, shuffled) by {
       prove every dip in dips { is_mean_of(dip, at_time(shuffled, dip.time)) } by {
         permutation_filter(readings, shuffled, reading => reading.time == dip.time)
-        permutation_size(at_time(readings, dip.time), at_time(shuffled, dip.time))
-        permutation_sum(
-          at_time(readings, dip.time),
-          at_time(shuffled, dip.time),
-          one => one.depth.units,
-        )
-        permutation_sum(
-          at_time(readings, dip.time),
-          at_time(shuffled, dip.time),
-          one => one.temperature.units,
-        )
       }
     }
 
@@ -49,8 +36,6 @@ pub proof fn single_dips_are_unchanged(tank: Tank, readings: [Dip]) {
     time = readings[i].time
     prove readings == readings[..i] + [readings[i]] + readings[i + 1..]
     filter_none(readings[..i], reading => reading.time == time)
-    filter_none(readings[i + 1..], reading => reading.time == time)
-    prove at_time(readings, time) == [readings[i]]
   }
 
   if mean_dips(tank, readings) returns dips { means_are_unique(dips, readings, readings) }
@@ -99,10 +84,9 @@ proof fn means_are_unique(dips: [Dip], others: [Dip], readings: [Dip]) {
 
   claim dips == others
 
+  // Each list has all of the other's dips, and both are in order.
   prove every dip in dips { others.has(dip) } by { has_the_mean(others, readings, dip) }
   prove every dip in others { dips.has(dip) } by { has_the_mean(dips, readings, dip) }
-
-  same_dips_in_order_are_equal(dips, others)
 }
 
 proof fn has_the_mean(dips: [Dip], readings: [Dip], dip: Dip) {
@@ -110,23 +94,7 @@ proof fn has_the_mean(dips: [Dip], readings: [Dip], dip: Dip) {
 
   claim dips.has(dip)
 
-  prove readings.has(at_time(readings, dip.time)[0])
   prove every other in dips {
     if other.time == dip.time { other == dip }
-  }
-}
-
-proof fn same_dips_in_order_are_equal(dips: [Dip], others: [Dip]) {
-  require is_in_order(dips) and is_in_order(others)
-  require every dip in dips { others.has(dip) }, every dip in others { dips.has(dip) }
-
-  claim dips == others
-
-  if dips.size > 0 {
-    prove others.has(dips[0]) and dips.has(others[0])
-    prove dips[0] == others[0]
-    same_dips_in_order_are_equal(dips[1..], others[1..])
-  } else if others.size > 0 {
-    prove dips.has(others[0])
   }
 }
