@@ -79,7 +79,7 @@ columns are ignored. example/ has one of each.
 | Option | Columns | Rows |
 |-|-|-|
 | `--table` | `depth_mm,liters` | Two or more, each deeper and no emptier than the last |
-| `--dips` | `time,depth_mm,temperature_c` | Two or more, each later than the last, and all within the table's depths |
+| `--dips` | `time,depth_mm,temperature_c` | At two or more times, none earlier than the last, and all within the table's depths. [Repeats](#repeated-dips) have to agree |
 | `--deliveries`, `--sales` | `time,liters,temperature_c` | In any order. With none, give just the first line |
 
 - A time is written `2027-01-05 06:30`, with seconds or a `T` if you like, and no zone. It's kept to
@@ -95,6 +95,31 @@ columns are ignored. example/ has one of each.
 - Depths go up to 100,000 mm and volumes to a billion liters, with up to three decimal places.
   Temperatures go from −100 to 200 °C, with up to two.
 - One faulty row, such as a dip outside the table, stops the report, and its line is named.
+
+### Repeated dips
+
+If the surface isn't still, dip as often as you like, and write down every reading with the same
+time, one below the other:
+
+```text
+time,depth_mm,temperature_c
+2027-01-04 06:00,1728,11.0
+2027-01-04 06:00,1730,11.2
+2027-01-04 06:00,1729,10.8
+2027-01-04 20:00,1506,12.5
+```
+
+They're replaced by one dip with their mean depth and mean temperature, so the report is the same as
+if you'd written `2027-01-04 06:00,1729,11.0`. Their order makes no difference, and nor does how the
+time is written: `2027-01-04T06:00:00` is the same time.
+
+- The mean is rounded to 0.001 mm and 0.01 °C. Halves go up, so −3.015 gives −3.01.
+- It has the uncertainty of a single dip, since a stick that reads high does so every time.
+- If two dips at one time differ by more than twice `--dipstick` in depth, or twice `--thermometer`
+  in temperature, they can't both be right. The file is refused, with a message that they disagree,
+  and it names the first line that disagrees with an earlier one. Exactly twice is accepted.
+- Every reading has to be within the table's depths, even if the mean would be.
+- Dips from before and after a delivery or a sale aren't repeats, so give them different times.
 
 ## How it's worked out
 
@@ -174,12 +199,19 @@ Proved, for all inputs in the ranges above:
 - A deeper dip never gives less fuel: on the curve, after correcting at the same temperature, or
   after rounding.
 - A table is accepted exactly when it follows its rule above, and so are the dips. So a dip outside
-  the table is always refused.
+  the table is always refused, even as one of several at a time. If a dip is outside the table, out
+  of order or in disagreement, the one that's named has that fault, and none above it has any.
+- The report is made from one dip for each time, which is the mean of all the readings at that time,
+  rounded as above. Reordering the rows at a time changes neither the means nor whether the file is
+  accepted. If no two dips share a time, they're used just as they were written.
+- Readings that are all within their tolerances of the same true depth and temperature never
+  disagree, and their mean is within those tolerances too. So what's said below of the true loss
+  holds for repeated dips.
 - Each period counts just the deliveries and sales after its opening dip, up to its closing dip.
   Each one is either in exactly one period or in the report's "Not counted" line, and never both.
 - Each reading's uncertainty is exactly what steps 1 and 2 give. It's no wider than it has to be,
   since a table and instruments that are within tolerance can be off by that much (for a meter, to
-  within 2 ml).
+  within 2 ml). A mean counts as one reading here, however its dips are spread.
 - A period's uncertainty is at least the sum in step 3, and less than 0.6 liters above it.
 - The verdict is `LEAK` exactly when the loss is greater than the uncertainty, and `GAIN` exactly
   when the gain is.
@@ -225,7 +257,10 @@ Only tested:
   changes, and checks both sides of it.
 - Laying out the table of runs and the "In all" line, and that line's delivered and sold. The whole
   command is compared with a model that tries every run, on drawn tanks that drift.
+- Which line of the file a refused dip is on, the message's words, and that differently written
+  times are the same. Drawn files of repeated dips have to give the same report as a model's means.
 - A file with no rows is accepted as both deliveries and sales.
 - Whatever a file's other columns hold, every row is read or the file is refused.
 - A million sales over 3,000 periods give the right losses. They take under a second.
+- A million dips at just two times give their means' report. They take under a second.
 - With `--slow-leaks`, 100,000 periods take under a second, even with 50,000 runs to report.
