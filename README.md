@@ -192,62 +192,87 @@ and sale, so a leak that's slower than that can stay hidden however long it last
 
 ## What's proved, and what's only tested
 
-Proved, for all inputs in the ranges above:
+These rules are proved for all inputs in the ranges above, within
+[the limits below](#where-the-proofs-stop). The steps that they mention are those of
+[How it's worked out](#how-its-worked-out).
+
+### Proved
+
+The table and the dips:
 
 - The curve passes through every table entry, so a dip at an entry's depth and the reference
   temperature gives exactly that entry's volume, which the report rounds to the nearest 0.1 liter.
 - A deeper dip never gives less fuel: on the curve, after correcting at the same temperature, or
   after rounding.
-- A table is accepted exactly when it follows its rule above, and so are the dips. So a dip outside
-  the table is always refused, even as one of several at a time. If a dip is outside the table, out
-  of order or in disagreement, the one that's named has that fault, and none above it has any.
-- The report is made from one dip for each time, which is the mean of all the readings at that time,
-  rounded as above. Reordering the rows at a time changes neither the means nor whether the file is
-  accepted. If no two dips share a time, they're used just as they were written.
-- Readings that are all within their tolerances of the same true depth and temperature never
-  disagree, and their mean is within those tolerances too. So what's said below of the true loss
-  holds for repeated dips.
-- Each period counts just the deliveries and sales after its opening dip, up to its closing dip.
-  Each one is either in exactly one period or in the report's "Not counted" line, and never both.
-- Each reading's uncertainty is exactly what steps 1 and 2 give. It's no wider than it has to be,
-  since a table and instruments that are within tolerance can be off by that much (for a meter, to
-  within 2 ml). A mean counts as one reading here, however its dips are spread.
-- A period's uncertainty is at least the sum in step 3, and less than 0.6 liters above it.
+- Once their rows have been read, the table and the dips are accepted exactly when they meet the
+  "Rows" column under [Files](#files). So a dip outside the table is always refused, even as one of
+  several at a time. Of the dips that are outside it, out of order or in disagreement, the first is
+  named.
+- The report is made from one dip for each time: the rounded mean of all the readings at that time.
+  Their order changes neither the mean nor whether the file is accepted. If no two dips share a
+  time, they're used just as they were written.
+
+Each period:
+
+- It counts just the deliveries and sales after its opening dip, up to its closing dip. Each one is
+  either in exactly one period or in the report's "Not counted" line, and never both.
+- Each reading's uncertainty is exactly what steps 1 and 2 give. A table and instruments that are
+  within tolerance really can be off by that much (for a meter, to within 2 ml). A mean has the
+  uncertainty of one dip, however close together or far apart its readings are.
+- The period's uncertainty is at least the sum in step 3, and less than 0.6 liters above it.
 - The verdict is `LEAK` exactly when the loss is greater than the uncertainty, and `GAIN` exactly
   when the gain is.
-- If the curve is within the table's tolerance of the tank's true volume, and every reading is
-  within its own, the true loss is within the uncertainty of the period's loss. So whatever the
-  temperatures, a tank that lost nothing never gets `LEAK`, and one that gained nothing never gets
-  `GAIN`. A true loss or gain always gets its verdict if it's more than twice the period's
-  uncertainty, or more than twice the sum in step 3 plus 0.8 liters.
-- Raising the table's tolerance changes none of a period's liters, nor its loss. Its uncertainty can
-  only grow, and its verdict either stays or becomes `ok`.
-- With `--slow-leaks`, the slow leaks and gains are exactly the runs that the rules above pick. No
-  period is in two slow leaks, or in two slow gains. Without it, there are none.
-- A run's loss, uncertainty and loss per day are worked out as above.
-- If the curve and every reading are within their tolerances, a run over which the tank lost nothing
-  is never a `SLOW LEAK`, and one over which it gained nothing is never a `SLOW GAIN`. If any run
-  truly lost more than twice its uncertainty, `--slow-leaks` flags some leak or slow leak.
-- Raising the table's tolerance never turns exit code 0 into 1. It may change which runs are
-  reported, or turn a period's `LEAK` or `GAIN` into part of a slow one.
+- Raising the table's tolerance changes none of the period's liters, nor its loss. Its uncertainty
+  can only grow, and its verdict either stays or becomes `ok`.
+
+Slow leaks and gains:
+
+- With `--slow-leaks`, they're exactly the runs that the rules under [Slow leaks](#slow-leaks) pick.
+  No period is in two slow leaks, or in two slow gains. Without it, there are none.
+- A run's loss, uncertainty and loss per day follow those rules too.
+
+What the tank really lost, provided that the curve is within `--table-tolerance` of the tank's true
+volume, and every reading is within its own tolerance:
+
+- A period's true loss is within the uncertainty of the reported loss. So whatever the temperatures,
+  a tank that lost nothing never gets `LEAK`, and one that gained nothing never gets `GAIN`.
+- A true loss or gain always gets its verdict if it's more than twice the period's uncertainty, or
+  more than twice the sum in step 3 plus 0.8 liters. A smaller one may be missed.
+- A run over which the tank lost nothing is never a `SLOW LEAK`, and one over which it gained
+  nothing is never a `SLOW GAIN`. If any run truly lost more than twice its uncertainty,
+  `--slow-leaks` flags some leak or slow leak.
+- All of that holds for repeated dips too. Readings of the same true depth and temperature are never
+  said to disagree, and their mean is within the tolerances.
+
+The command:
+
 - A report is made only if all four files were accepted, and each is used for what its option says.
   None is made from a file with rows that's given by the same name as both deliveries and sales.
-- Once the report is written, the exit code is 1 if there's a leak or a slow leak, and otherwise 0.
+- Once the report is written, the exit code is 1 if it flags a leak or a slow leak, and otherwise 0.
   With `--slow-leaks`, it's 1 exactly when some run, between any two dips, has a loss greater than
-  its uncertainty. Apart from `--help`, nothing else gives 0 or 1. A refused file gives 2 and no
-  report, and any failure to write the report but a closed pipe gives 3.
+  its uncertainty. Apart from `--help`, nothing else gives 0 or 1.
+- A refused file gives 2 and no report. A report that can't be written gives 3, unless the cause is
+  a closed pipe.
+- Raising the table's tolerance never turns exit code 0 into 1. It may change which runs are
+  reported, or turn a period's `LEAK` or `GAIN` into part of a slow one.
 
-Where the proofs stop:
+### Where the proofs stop
 
-- What's said of the true loss supposes that the correction describes your fuel. If the true level
-  is past an end of the table, its volume has to be within the table's tolerance of that end's. True
-  values are taken to be whole micrometers, milliliters and hundredths of a degree.
-- They start from the numbers as they were read, and end at the figures and verdict of each period
-  and run. Of the report's text, only the "Not counted" line is proved.
+- They take your files as complete and right. A delivery or sale that's missing, entered twice or
+  dated in the wrong period can raise a false alarm or hide a leak, and so can a file that's cut
+  short. Exit code 0 doesn't mean that every row was counted, so look for a "Not counted" line.
+- Nothing checks your tolerances. The table's is 0 by default, which takes the curve as exact, so
+  [choose one](#choosing-the-tables-tolerance) before you rely on what's said of the true loss.
+- What's said of the true loss also supposes that the correction describes your fuel. If the true
+  level is past an end of the table, its volume has to be within the table's tolerance of that
+  end's. True values are taken to be whole micrometers, milliliters and hundredths of a degree.
+- The proofs start from the numbers as they were read, and end at the figures and verdict of each
+  period and run. So a row that can't be read, or has a number out of range, is named ahead of any
+  other faulty dip, even one above it. Of the report's text, only the "Not counted" line is proved.
 - They say nothing if the program crashes. Totals are checked for overflow as it runs, and it would
   take over a hundred million rows of the largest size to stop it that way.
 
-Only tested:
+### Only tested
 
 - The curve is within a milliliter of Steffen's, on drawn tables of every size. On a cylinder's
   table, it has no corners.
