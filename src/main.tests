@@ -939,3 +939,54 @@ test "repeated dips give their means' report, whatever their order" (scale: Scal
     expect run_on(Depot { ..depot, dips: shuffled }, options) == by_hand
   })
 }
+
+// Runs with the example's tolerances, on a straight table and no movements, but for these files.
+fn run_files(changed: [(Str, Str)], options: Str = "") -> CommandResult {
+  write_file("table.csv", "depth_mm,liters\n0,0\n3000,30000\n")
+  write_dips("2027-01-04 06:00,2000,15\n2027-01-04 20:00,2000,15\n")
+  write_movements("deliveries.csv", "")
+  write_movements("sales.csv", "")
+  for (file, text) in changed { write_file("./{file}", text) }
+  run_command("{files} {example_options} {options}")
+}
+
+fn refused_for_quote(file: Str, line: Int) -> CommandResult {
+  refused("{file}: a quote isn't closed, on line {line} (a row has to be one line)")
+}
+
+test "ditto marks on a short row can't make the next delivery or sale disappear" with scenarios {
+  file = each("deliveries.csv", "sales.csv")
+  movements = """
+    time,liters,temperature_c,by,note
+    2027-01-04 09:00,1000,15,Ann,first load
+    2027-01-04 10:00,1000,15,"
+    2027-01-04 11:00,1000,15,",late
+
+    """
+  dips = "time,depth_mm,temperature_c\n2027-01-04 06:00,2000,15\n2027-01-04 20:00,2200,15\n"
+  with_depot(() => {
+    expect run_files([("dips.csv", dips), (file, movements)]) == refused_for_quote(file, 3)
+  })
+}
+
+test "ditto marks on a short row can't make the next dip or table entry disappear" with scenarios {
+  dips = """
+    time,depth_mm,temperature_c,by,note
+    2027-01-04 06:00,2000,15,Ann,calm
+
+    2027-01-04 12:00,2000,15,"
+    2027-01-04 20:00,1900,15,",late
+
+    """
+  entries = """
+    depth_mm,liters,by,note
+    0,0,"
+    1500,14000,",dented
+    3000,30000,Ann,full
+
+    """
+  with_depot(() => {
+    expect run_files([("dips.csv", dips)]) == refused_for_quote("dips.csv", 4)
+    expect run_files([("table.csv", entries)]) == refused_for_quote("table.csv", 2)
+  })
+}
