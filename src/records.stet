@@ -30,7 +30,12 @@ TableRow is csv.Csv
 DipRow is csv.Csv
 MovementRow is csv.Csv
 
+// Every line that isn't blank is one row, apart from the first, which names the columns.
+spec fn row_count(lines: [Str]) -> Int { lines.count(line => not line.is_blank()) - 1 }
+
 pub fn read_table(text: Str) -> Curve {
+  claim if succeeds { result.entries.size == row_count(text.lines()) }
+
   found = read_rows<TableRow>(text)
   entries = found.rows.map(row => Entry { depth: row.depth_mm, volume: row.liters })
   Curve(entries) catch problem {
@@ -43,6 +48,8 @@ pub fn read_table(text: Str) -> Curve {
 }
 
 pub fn read_dips(text: Str) -> Numbered<Dip> {
+  claim if succeeds { result.rows.size == row_count(text.lines()) }
+
   found = read_rows<DipRow>(text)
   rows = found.rows.map(row => {
     Dip { time: row.time.moment, depth: row.depth_mm, temperature: row.temperature_c }
@@ -75,6 +82,8 @@ pub fn dip_refusal(dips: Numbered<Dip>, curve: Curve, problem: DipProblem) -> Re
 fn depth_text(depth: Depth) -> Text { "{depth.text().without_trailing_zeros()} mm" }
 
 pub fn read_movements(text: Str) -> List<Movement> {
+  claim if succeeds { result.size == row_count(text.lines()) }
+
   read_rows<MovementRow>(text).rows.map(row => {
     Movement { time: row.time.moment, volume: row.liters, temperature: row.temperature_c }
   })
@@ -85,6 +94,8 @@ fn read_rows<T: csv.Csv + Owned>(text: Str) -> Numbered<T> {
 }
 
 fn decode_rows<T: csv.Csv + Owned>(lines: [Str]) -> Numbered<T> {
+  claim if succeeds { result.rows.size == row_count(lines) }
+
   var reader = csv.named_line_reader_with(csv.Options {
     header_rules: csv.HeaderRules { duplicate_names: :first },
     max_row_bytes: system.no_limit,

@@ -166,6 +166,62 @@ test "spare columns that a spreadsheet wrote are ignored" (seed: u64) {
   expect has_every_row(read_movements(text), 4)
 }
 
+// A log has the columns of every kind of file. Its nth row has n mm and n liters.
+const log_header = "time,depth_mm,liters,temperature_c,by,note"
+
+fn log_cells(n: Int) -> Text { "2027-01-05 06:00,{n},{n},15" }
+
+type FileKind = strapping | dips | movements
+
+// Returns the n of each row that's read from a log, or else the refusal, as "1 2 3" or a message.
+fn read_log(kind: FileKind, text: Str) -> Text {
+  thousandths = {
+    match kind {
+      :strapping => read_table(text).entries.map(entry => entry.depth.units)
+      :dips => read_dips(text).rows.map(dip => dip.depth.units)
+      :movements => read_movements(text).map(movement => movement.volume.units)
+    }
+  } catch refusal {
+    return refusal.message
+  }
+
+  thousandths.map(units => "{units / 1000}").join(" ")
+}
+
+// What may follow a row's needed cells, and whether that makes it a whole row.
+table RowEnd    | text: Str              | is_whole: Bool {
+  words         | ",Ann,late"            | true
+  empty         | ",,"                   | true
+  quoted        | `,"A, B, C, D, E, F",` | true
+  doubled       | `,"""","2"" hose"`     | true
+  one_left_off  | ",Ann"                 | false
+  both_left_off | ""                     | false
+  ditto_first   | `,",late`              | false
+  ditto_last    | `,Ann,"`               | false
+  ditto_alone   | `,"`                   | false
+  two_dittos    | `,","`                 | false
+  opened        | `,"big`                | false
+  closed        | `,2",late`             | false
+}
+
+test "a file is read a row to a line, or refused at the first line that isn't one" (seed: u64) {
+  var rng = random.new(seed)
+  kind = FileKind.all[rng.below(3)]
+  line_end = ["\n", "\r\n", "\n \n"][rng.below(3)]
+  for second in RowEnd.all {
+    for third in RowEnd.all {
+      ends: List<RowEnd> = [:words, second, third, RowEnd.all[rng.below(RowEnd.all.size)]]
+      var text = copy log_header
+      for index, end in ends { text.add("{line_end}{log_cells(index + 1)}{end.text}") }
+      if ends.find_where(end => not end.is_whole) is some(index) {
+        expect read_log(kind, text).contains(", on line {1 + (index + 1) * line_end.count("\n")}")
+      } else {
+        expect read_log(kind, text) == "1 2 3 4"
+      }
+    }
+  }
+}
+
 test "a space outside a cell's quotes refuses the file" {
   expect refusal_of(() => read_movements(movements_header + `2027-01-05 06:00, "1",15`))
     .starts_with("an unquoted cell contains a quote, on line 2")
