@@ -39,6 +39,9 @@
 16. Two dips at one time that differ by more than twice the dipstick's or the thermometer's
     tolerance refuse the file. So does a dip that's earlier than the one before, and so does having
     fewer than two different times. A line that's named is always the file's own.
+17. A row is one line. Every line after the first that isn't blank is read as one row, or the file
+    is refused, with exit code 2 and no report. A quoted cell that isn't closed on the line where it
+    opens refuses the file, even on the first line, and that line is named.
 
 ## Other rules that a user would notice
 - Two identical rows in the deliveries or the sales are two movements, and both count.
@@ -47,8 +50,8 @@
 - Column names may be in any case. Blank lines, even with spaces or tabs, and spaces around a cell,
   are ignored. But a space outside a quoted cell's quotes refuses the file.
 - A needed column that's named twice refuses the file. Other columns may share a name.
-- A quoted cell may have a line break, unless its row's cells also hold as many commas as separate
-  them. That refuses the file, since it's what stray quotes such as ditto marks make of two rows.
+- A line ends in LF or CR LF. A CR by itself refuses the file, unless it's inside a quoted cell or
+  on a blank line.
 - A file with nothing in it is refused, because a failed export mustn't read as "no sales".
 - If several dips are outside the table, out of order or in disagreement, the first one's line is
   named. One that both disagrees and is outside the table is said to disagree.

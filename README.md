@@ -82,6 +82,11 @@ columns are ignored. example/ has one of each.
 | `--dips` | `time,depth_mm,temperature_c` | At two or more times, none earlier than the last, and all within the table's depths. [Repeats](#repeated-dips) have to agree |
 | `--deliveries`, `--sales` | `time,liters,temperature_c` | In any order. With none, give just the first line |
 
+- **A row is one line,** and so are the column names. A quoted cell that isn't closed on the line
+  where it opens refuses the file, and that line is named. This stops ditto marks (`"`) from joining
+  two rows, but it refuses a sound note or heading of two lines too. Put those on one line, and
+  write out what a ditto mark stands for. A quoted cell may hold commas and doubled quotes, as in
+  `"Ann, 2"" hose"`.
 - A time is written `2027-01-05 06:30`, with seconds or a `T` if you like, and no zone. It's kept to
   the millisecond, and any finer digits are dropped. Use the same clock in every file, and one that
   isn't put back for the winter, or a sale in the repeated hour can land on the wrong side of a dip.
@@ -198,6 +203,12 @@ These rules are proved for all inputs in the ranges above, within
 
 ### Proved
 
+The files:
+
+- A file that's accepted gives exactly as many rows as it has lines after the first, not counting
+  blank ones, and no quoted cell runs on to another line. Which lines can be read, and what's
+  read from them, is only tested.
+
 The table and the dips:
 
 - The curve passes through every table entry, so a dip at an entry's depth and the reference
@@ -266,9 +277,10 @@ The command:
 - What's said of the true loss also supposes that the correction describes your fuel. If the true
   level is past an end of the table, its volume has to be within the table's tolerance of that
   end's. True values are taken to be whole micrometers, milliliters and hundredths of a degree.
-- The proofs start from the numbers as they were read, and end at the figures and verdict of each
-  period and run. So a row that can't be read, or has a number out of range, is named ahead of any
-  other faulty dip, even one above it. Of the report's text, only the "Not counted" line is proved.
+- Apart from counting the rows, the proofs start from the numbers as they were read, and end at the
+  figures and verdict of each period and run. So a row that can't be read, or has a number out of
+  range, is named ahead of any other faulty dip, even one above it. Of the report's text, only the
+  "Not counted" line is proved.
 - They say nothing if the program crashes. Totals are checked for overflow as it runs, and it would
   take over a hundred million rows of the largest size to stop it that way.
 
@@ -285,7 +297,8 @@ The command:
 - Which line of the file a refused dip is on, the message's words, and that differently written
   times are the same. Drawn files of repeated dips have to give the same report as a model's means.
 - A file with no rows is accepted as both deliveries and sales.
-- Whatever a file's other columns hold, every row is read or the file is refused.
+- With short rows and stray quotes in its other columns, each line of a file gives its own row, or
+  the first that can't is named.
 - A million sales over 3,000 periods give the right losses. They take under a second.
 - A million dips at just two times give their means' report. They take under a second.
 - With `--slow-leaks`, 100,000 periods take under a second, even with 50,000 runs to report.

@@ -8,14 +8,14 @@ import ./readings { DipProblem }
 import ./tank { Dip, Movement }
 import ./units { Depth, Temperature, Volume }
 
-// What's wrong with a file. The message ends with the line, if one line is at fault.
+// What's wrong with a file. The message names the line, if one line is at fault.
 pub data Refusal { message: Text }
 
 pub Refusal is Shown {
   fn text(self) -> Text { @message }
 }
 
-// Each row has the number of the line that it starts on.
+// Each row has the number of its line.
 pub data Numbered<T> { rows: List<T>, lines: List<Int> }
 
 fn Numbered.refusal(self, index: Int, message: Str) -> Refusal {
@@ -101,65 +101,69 @@ fn decode_rows<T: csv.Csv + Owned>(lines: [Str]) -> Numbered<T> {
     max_row_bytes: system.no_limit,
   })
 
-  var header_end = 0
-  while reader.names.is_empty() and header_end < lines.size {
-    _ = add_line(edit reader, lines[header_end].lower_ascii())
-    header_end += 1
-  }
+  needed = csv.column_names<T>()
+  var found = Numbered<T> { rows: [], lines: [] }, has_header = false
+  for index, line in lines {
+    invariant found.rows.size + Int(has_header) == row_count(lines[..index]) + 1
+    invariant has_header or found.rows.is_empty()
 
-  check_quote_is_closed(edit reader)
-  check_is_one_row(reader.names, reader.line)
-  check_columns(reader.names, csv.column_names<T>())
-
-  var found = Numbered<T> { rows: [], lines: [] }
-  for line in lines[header_end..] {
-    if not add_line(edit reader, line) { continue }
-    check_is_one_row(reader.row, reader.line)
-    row = reader.decode<T>(csv.RecordOptions { trim_cells: true }) catch e {
-      fail csv.RecordError { ..e, column: e.column.trim() }
+    if line.is_blank() {
+      add_line(edit reader, "")  // The reader has to count it, but skips it only if it's empty.
+    } else if has_header {
+      found.rows.push(read_row<T>(edit reader, line))
+      found.lines.push(reader.line)
+    } else {
+      read_header(edit reader, line, needed)
+      has_header = true
     }
-
-    found.rows.push(row)
-    found.lines.push(reader.line)
   }
 
-  check_quote_is_closed(edit reader)
+  // A failed export mustn't read as "no sales".
+  if not has_header { fail missing_columns(needed) }
   found
 }
 
-// Returns true if the line completes a row.
-fn add_line(edit reader: csv.LineReader, line: Str) -> Bool {
-  // The reader skips a blank line only if it's empty.
-  match reader.add_line(if line.is_blank() { "" } else { line }) {
-    :row => true
-    :need_input => false
-    :invalid(kind) => fail csv.ParseError { line: reader.error_line(), kind }
+fn read_header(edit reader: csv.LineReader, line: Str, needed: [Text]) {
+  add_line(edit reader, line.lower_ascii())
+  check_columns(reader.names, needed)
+}
+
+fn read_row<T: csv.Csv + Owned>(edit reader: csv.LineReader, line: Str) -> T {
+  add_line(edit reader, line)
+  reader.decode<T>(csv.RecordOptions { trim_cells: true }) catch e {
+    fail csv.RecordError { ..e, column: e.column.trim() }
   }
 }
 
-fn check_quote_is_closed(edit reader: csv.LineReader) {
-  if reader.end() is :invalid(kind) { fail csv.ParseError { line: reader.error_line(), kind } }
+// CSV lets a quoted cell go on to the next line, but then two ditto marks would make one row of
+// two.
+fn add_line(edit reader: csv.LineReader, line: Str) {
+  claim if succeeds { not reader.is_mid_row() }
+
+  if reader.add_line(line) is :invalid(kind) {
+    fail csv.ParseError { line: reader.error_line(), kind }
+  }
+
+  if reader.is_mid_row() {
+    fail Refusal {
+      message: "a quote isn't closed, on line {reader.line} (a row has to be one line)",
+    }
+  }
 }
 
 const padding = ascii_set(" \t")  // This is what `trim_cells` drops.
 
-// Decoding only checks the header if there are rows, and an empty export isn't "no sales".
+// Decoding only checks the header if there are rows.
 fn check_columns(names: [Text], needed: [Text]) {
   for column in needed {
     match names.count(name => name.trim_chars(padding) == column) {
-      0 => fail Refusal { message: "the first line must name the columns {needed.join(",")}" }
+      0 => fail missing_columns(needed)
       1 => {}
       else => fail Refusal { message: "the first line names the column {column} more than once" }
     }
   }
 }
 
-// Two stray quotes, such as ditto marks, make one cell of all that's between them. Rows that have
-// run together like that leave a line break and a whole row's commas inside their cells.
-fn check_is_one_row(cells: [Text], line: Int) {
-  if cells.any(cell => cell.has('\n')) and cells.sum(cell => cell.count(",")) >= cells.size - 1 {
-    fail Refusal {
-      message: "a quoted cell runs past the end of its line and may hide a row, on line {line}",
-    }
-  }
+fn missing_columns(needed: [Text]) -> Refusal {
+  Refusal { message: "the first line must name the columns {needed.join(",")}" }
 }

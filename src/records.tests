@@ -103,11 +103,14 @@ test "a faulty cell is named by its column, however the heading is typed" {
     == "liters: must be from 0 to 1000000000, on line 2"
 }
 
+fn open_quote_on(line: Int) -> Text {
+  "a quote isn't closed, on line {line} (a row has to be one line)"
+}
+
 test "a quote that's never closed refuses the file, in the header or in the last row" {
-  expect refusal_of(() => read_table("depth_mm,liters,\"by\n0,0,\n5,9,\n"))
-    == "a quote isn't closed, on line 1"
+  expect refusal_of(() => read_table("depth_mm,liters,\"by\n0,0,\n5,9,\n")) == open_quote_on(1)
   expect refusal_of(() => read_table("depth_mm,liters,by\n0,0,\n5,9,\n6,10,\"\n"))
-    == "a quote isn't closed, on line 4"
+    == open_quote_on(4)
 }
 
 test "ditto marks can't make a row disappear" {
@@ -117,20 +120,26 @@ test "ditto marks can't make a row disappear" {
     2027-01-04 17:00,100,15,"
     2027-01-04 18:00,100,15,"
     """
-  expect refusal_of(() => read_movements(text))
-    == "a quoted cell runs past the end of its line and may hide a row, on line 3"
+  expect refusal_of(() => read_movements(text)) == open_quote_on(3)
 }
 
-test "a note can have a line break or a row's worth of commas, but not both" {
+test "a note can have a row's worth of commas, but no line break" {
   start = "time,liters,temperature_c,note\n2027-01-04 16:00,100,15,"
   expect read_movements("{start}\"a,b,c,d\"").size == 1
-  expect read_movements("{start}\"a,b,\nc\"").size == 1
-  expect refusal_of(() => read_movements("{start}\"a,b,\nc,d\"")).contains("may hide a row")
+  note = each("a,b,\nc", "a,b,\nc,d", "paid\r\nin cash", "a\n\nb", "a\"\"\nb", "\n")
+  expect refusal_of(() => read_movements("{start}\"{note}\"")) == open_quote_on(2)
 }
 
-// What a spare column may hold, as a spreadsheet writes it, and with a person's stray quotes.
-const tidy_notes: List<Text> = ["", "Ann", `""`, `"2"" hose"`, `"Ann, Bo"`, "\"two\r\nlines\""]
-const stray_notes: List<Text> = [`"`, `"`, `"`, `"big`, `2"`]
+test "a heading can't have a line break either" {
+  text =
+    each("\ntime,liters,temperature_c,\"driver's\nnote\"\n", "\n\"the\nday\",{movements_header}")
+  expect refusal_of(() => read_movements(text)) == open_quote_on(2)
+}
+
+// What a spare column may hold, as a spreadsheet writes it, and with quotes that aren't paired on
+// one line.
+const tidy_notes: List<Text> = ["", "Ann", `""`, `"2"" hose"`, `"Ann, Bo"`]
+const stray_notes: List<Text> = [`"`, `"`, `"`, `"big`, `2"`, "\"two\r\nlines\""]
 
 // Returns a file with spare columns at drawn places, whose rows have 1 liter, 2 liters and so on.
 fn file_with_notes(seed: u64, rows: Int, headings: [Text], notes: [Text]) -> Text {
@@ -162,7 +171,7 @@ test "whatever the spare columns hold, every row is read or the file is refused"
 }
 
 test "spare columns that a spreadsheet wrote are ignored" (seed: u64) {
-  text = file_with_notes(seed, 4, ["by", "\"driver's\nnote\"", ""], tidy_notes)
+  text = file_with_notes(seed, 4, ["by", `"driver's, note"`, ""], tidy_notes)
   expect has_every_row(read_movements(text), 4)
 }
 
