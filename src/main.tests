@@ -990,3 +990,50 @@ test "ditto marks on a short row can't make the next dip or table entry disappea
     expect run_files([("table.csv", entries)]) == refused_for_quote("table.csv", 2)
   })
 }
+
+fn refused_as_joined(file: Str, line: Int) -> CommandResult {
+  refused(
+    "{file}: the first line holds a date and time, so a row may be joined to it, on line {line}"
+  )
+}
+
+test "a delivery that's appended to a first line with no line end isn't lost" with scenarios {
+  deliveries = "time,liters,temperature_c,note2027-01-04 10:00,1000,15,Ann\n"
+  with_depot(() => {
+    expect run_files([("deliveries.csv", deliveries)]) == refused_as_joined("deliveries.csv", 1)
+  })
+}
+
+test "a file whose line ends have become spaces doesn't read as empty" with scenarios {
+  dips = "time,depth_mm,temperature_c\n2027-01-04 06:00,2000,15\n2027-01-04 20:00,1800,15\n"
+  sales = "\nliters,temperature_c,time,note 1000,15,2027-01-04T10:00:30,Ann"
+    + " 1000,15,2027-01-04T11:00:30,Bob "
+  with_depot(() => {
+    expect run_files([("dips.csv", dips), ("sales.csv", sales)])
+      == refused_as_joined("sales.csv", 2)
+  })
+}
+
+test "a spare column may be named by a number or a date, and quoted cells on one line are read"
+    with scenarios {
+  dips = "time,depth_mm,temperature_c\n2027-01-04 06:00,2000,15\n2027-01-04 20:00,2200,15\n"
+  deliveries = [
+    "time,liters,temperature_c,2,checked 2027-01-04",
+    `2027-01-04 09:00,1000,15,Ann,"Unit 4, Dock Road, Hull, HU1, gate 2"`,
+    `2027-01-04 10:00,1000,15,"""",due 2027-01-04 09:30`,
+    `2027-01-04 11:00,1000,15,"""","2"" hose"`,
+  ].join("\n")
+  report = """
+    Liters at 15 °C
+
+    From              To                Opening  Delivered  Sold  Closing    Loss  Uncertainty  Verdict
+    2027-01-04 06:00  2027-01-04 20:00  20000.0     3000.0   0.0  22000.0  1000.0         68.1  LEAK
+
+    Leak flagged in 1 of 1 period.
+
+    """
+  with_depot(() => {
+    expect run_files([("dips.csv", dips), ("deliveries.csv", deliveries)])
+      == CommandResult { exit_code: 1, stdout: report }
+  })
+}
