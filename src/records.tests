@@ -231,6 +231,33 @@ test "a file is read a row to a line, or refused at the first line that isn't on
   }
 }
 
+// What a line end may have turned into.
+const lost_line_ends: List<Text> = ["", " ", "\t", ",", ";", "\r", "\u{85}", "\u{2028}", `\n`]
+
+test "whichever line ends a file has lost, it's refused, and never read short" (seed: u64) {
+  var rng = random.new(seed)
+  var columns: List<Int> = [0, 1, 2, 3, 4, 5]
+  rng.shuffle(edit columns)
+  quote = ["", `"`][rng.below(2)]
+  clock = [" 06:00", "T06:00", " 06:00:30", "T06:00:30.250"][rng.below(4)]
+  rows = List.filled_by(1 + rng.below(4), i => "{log_cells(i + 1)},Ann,".replace(" 06:00", clock))
+  lines = ([Text(log_header)] + rows).map(line => {
+    cells = line.split(',').list()
+    columns.map(column => quote + cells[column] + quote).join(",")
+  })
+
+  expect read_movements(lines.join("\n")).size == rows.size
+  for lost in lost_line_ends {
+    var ends = List.filled_by(rows.size, _ => if rng.below(3) == 0 { Text("\n") } else { lost })
+    ends[rng.below(rows.size)] = lost
+    var text = copy lines[0]
+    for index, end in ends { text.add(end + lines[index + 1]) }
+    expect read_table(text) fails Refusal { .. }
+    expect read_dips(text) fails Refusal { .. }
+    expect read_movements(text) fails Refusal { .. }
+  }
+}
+
 test "a space outside a cell's quotes refuses the file" {
   expect refusal_of(() => read_movements(movements_header + `2027-01-05 06:00, "1",15`))
     .starts_with("an unquoted cell contains a quote, on line 2")
