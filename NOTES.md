@@ -42,6 +42,8 @@
 17. A row is one line. Every line after the first that isn't blank is read as one row, or the file
     is refused, with exit code 2 and no report. A quoted cell that isn't closed on the line where it
     opens refuses the file, even on the first line, and that line is named.
+18. A file is refused if its first line holds a date and time anywhere. That line is named, and the
+    message says that a row may be joined to it, unless the line lacks a needed column.
 
 ## Other rules that a user would notice
 - Two identical rows in the deliveries or the sales are two movements, and both count.
@@ -52,6 +54,9 @@
 - A needed column that's named twice refuses the file. Other columns may share a name.
 - A line ends in LF or CR LF. A CR by itself refuses the file, unless it's inside a quoted cell or
   on a blank line.
+- The first line is the first that isn't blank. A date and time in it goes by shape alone, so
+  `9999-99-99 99:99` counts, and one with a small `t` doesn't. If that line isn't valid CSV either,
+  the message gives both faults.
 - A file with nothing in it is refused, because a failed export mustn't read as "no sales".
 - If several dips are outside the table, out of order or in disagreement, the first one's line is
   named. One that both disagrees and is outside the table is said to disagree.

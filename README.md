@@ -87,6 +87,11 @@ columns are ignored. example/ has one of each.
   two rows, but it refuses a sound note or heading of two lines too. Put those on one line, and
   write out what a ditto mark stands for. A quoted cell may hold commas and doubled quotes, as in
   `"Ann, 2"" hose"`.
+- **The first line can't hold a date and time,** shaped like `2027-01-04 10:00` or
+  `2027-01-04T10:00`, whatever comes before or after it. The file is refused, because a row may be
+  joined to that line, as happens if you append to a file with no line end. Put each row on its own
+  line, or rename the column. A spare column may be named by a number or a date alone, and the last
+  line needs no line end.
 - A time is written `2027-01-05 06:30`, with seconds or a `T` if you like, and no zone. It's kept to
   the millisecond, and any finer digits are dropped. Use the same clock in every file, and one that
   isn't put back for the winter, or a sale in the repeated hour can land on the wrong side of a dip.
@@ -299,6 +304,8 @@ The command:
 - A file with no rows is accepted as both deliveries and sales.
 - With short rows and stray quotes in its other columns, each line of a file gives its own row, or
   the first that can't is named.
+- A first line that holds a date and time is refused. So are drawn files of whole rows that have
+  lost some of their line ends.
 - A million sales over 3,000 periods give the right losses. They take under a second.
 - A million dips at just two times give their means' report. They take under a second.
 - With `--slow-leaks`, 100,000 periods take under a second, even with 50,000 runs to report.

@@ -19,3 +19,9 @@ pub ClockTime is Shown, FromText {
     ClockTime { moment: (try time.Date.parse(date)).at(time_of_day) }
   }
 }
+
+// Goes by the shape alone, so a time that's impossible counts too.
+pub fn appears_in(text: Str) -> Bool {
+  shape = text.bytes.map(byte => if byte.is_digit() { '0' } else { byte })
+  shape.contains("0000-00-00 00:00") or shape.contains("0000-00-00T00:00")
+}

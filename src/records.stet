@@ -123,8 +123,20 @@ fn decode_rows<T: csv.Csv + Owned>(lines: [Str]) -> Numbered<T> {
   found
 }
 
+const joined_row = "the first line holds a date and time, so a row may be joined to it"
+
+// A row that's joined to the first line would pass for the names of spare columns.
 fn read_header(edit reader: csv.LineReader, line: Str, needed: [Text]) {
-  add_line(edit reader, line.lower_ascii())
+  has_time = clock_time.appears_in(line)
+  add_line(edit reader, line.lower_ascii()) catch e {
+    fail Refusal { message: if has_time { "{joined_row}, and {e}" } else { "{e}" } }
+  }
+
+  // If a column is missing, the line is likelier to be a row with no header above it.
+  if has_time and needed.all(column => times_named(reader.names, column) > 0) {
+    fail Refusal { message: "{joined_row}, on line {reader.line}" }
+  }
+
   check_columns(reader.names, needed)
 }
 
@@ -153,10 +165,14 @@ fn add_line(edit reader: csv.LineReader, line: Str) {
 
 const padding = ascii_set(" \t")  // This is what `trim_cells` drops.
 
+fn times_named(names: [Text], column: Str) -> Int {
+  names.count(name => name.trim_chars(padding) == column)
+}
+
 // Decoding only checks the header if there are rows.
 fn check_columns(names: [Text], needed: [Text]) {
   for column in needed {
-    match names.count(name => name.trim_chars(padding) == column) {
+    match times_named(names, column) {
       0 => fail missing_columns(needed)
       1 => {}
       else => fail Refusal { message: "the first line names the column {column} more than once" }

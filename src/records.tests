@@ -258,6 +258,26 @@ test "whichever line ends a file has lost, it's refused, and never read short" (
   }
 }
 
+const may_be_joined = "the first line holds a date and time, so a row may be joined to it"
+
+test "a date and time in the first line refuses any kind of file, even one with rows" {
+  heading = each("2027-01-04 10:00", `"at 2027-01-04T10:00:30, or so"`, "2027-01-04 10:00,liters")
+  text = " \n{log_header},{heading}\n{log_cells(1)},,,\n{log_cells(2)},,,\n"
+  expect read_log(each(FileKind.all), text) == "{may_be_joined}, on line 2"
+}
+
+test "a first line that lacks a column says so, even if it holds a date and time" {
+  expect refusal_of(() => read_movements("time,liters,temperature_c2027-01-04 10:00,1000,15\n"))
+    == "the first line must name the columns time,liters,temperature_c"
+}
+
+test "a first line with a date and time that isn't valid CSV is told of both faults" {
+  expect read_log(:movements, "{log_header},\"pump {log_cells(1)}")
+    == "{may_be_joined}, and {open_quote_on(1)}"
+  expect read_log(:movements, "{log_header}\r{log_cells(1)},,\r")
+    .starts_with("{may_be_joined}, and a CR isn't followed by an LF, on line 1")
+}
+
 test "a space outside a cell's quotes refuses the file" {
   expect refusal_of(() => read_movements(movements_header + `2027-01-05 06:00, "1",15`))
     .starts_with("an unquoted cell contains a quote, on line 2")
