@@ -113,7 +113,7 @@ test "dips that make no period are refused" with scenarios {
 
     write_dips("2027-01-04 06:00,1000,15\n2026-01-05 06:00,1000,15\n")
     expect run_command(arguments)
-      == refused("dips.csv: each dip must be later than the one before, on line 3")
+      == refused("dips.csv: a dip can't be earlier than the one before, on line 3")
   })
 }
 
@@ -897,7 +897,7 @@ test "after repeated dips, the line that's named is still the file's own" with s
     + "2027-01-05 06:00,2000,15\n2027-01-05 06:00,2001,15\n"
   with_depot(() => {
     expect run_repeats("{start}2027-01-04 06:00,2000,15\n")
-      == refused("dips.csv: each dip must be later than the one before, on line 6")
+      == refused("dips.csv: a dip can't be earlier than the one before, on line 6")
     expect run_repeats("{start}\n2027-01-06 06:00,2998,15\n2027-01-06 06:00,3001,15\n")
       == refused("dips.csv: a dip of 3001 mm is outside the table (0 mm to 3000 mm), on line 8")
   })
@@ -1035,5 +1035,14 @@ test "a spare column may be named by a number or a date, and quoted cells on one
   with_depot(() => {
     expect run_files([("dips.csv", dips), ("deliveries.csv", deliveries)])
       == CommandResult { exit_code: 1, stdout: report }
+  })
+}
+
+test "a dip that's earlier than the last is refused, though it's later than the first"
+    with scenarios {
+  dips = "2027-01-04 06:00,2000,15\n2027-01-06 06:00,2000,15\n2027-01-05 06:00,2000,15\n"
+  with_depot(() => {
+    expect run_repeats(dips)
+      == refused("dips.csv: a dip can't be earlier than the one before, on line 4")
   })
 }
