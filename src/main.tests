@@ -1046,3 +1046,18 @@ test "a dip that's earlier than the last is refused, though it's later than the 
       == refused("dips.csv: a dip can't be earlier than the one before, on line 4")
   })
 }
+
+test "in any order of dips, what the message forbids is just what's refused" with scenarios {
+  // The last is later than the rest, so that there are always two times.
+  days: List<Int> = [each(1..=3), each(1..=3), each(1..=3), 4]
+  with_depot(() => {
+    result = run_repeats(days.map(day => "2027-01-0{day} 06:00,2000,15\n").join(""))
+    if days.is_sorted() {
+      expect result.exit_code == 0
+    } else {
+      line = if days[1] < days[0] { 3 } else { 4 }
+      expect result
+        == refused("dips.csv: a dip can't be earlier than the one before, on line {line}")
+    }
+  })
+}
