@@ -64,7 +64,7 @@ pub fn dip_refusal(dips: Numbered<Dip>, curve: Curve, problem: DipProblem) -> Re
       repeats = if dips.rows.size > 1 { ", and those at one time count as one" } else { "" }
       Refusal { message: "it takes at least two dips to make a period{repeats}" }
     }
-    :earlier(index) => dips.refusal(index, "each dip must be later than the one before")
+    :earlier(index) => dips.refusal(index, "a dip can't be earlier than the one before")
     :depth_disagrees(index) => {
       dips.refusal(index, "dips at one time disagree by more than twice --dipstick")
     }
