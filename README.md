@@ -92,6 +92,11 @@ columns are ignored. example/ has one of each.
   joined to that line, as happens if you append to a file with no line end. Put each row on its own
   line, or rename the column. A spare column may be named by a number or a date alone, and the last
   line needs no line end.
+- **Numbers take a decimal point and no commas:** write `1000` and `1980.5`, not `1,000` or
+  `1980,5`. Such a slip isn't always caught, and can hide a leak or raise a false alarm. Under
+  `time,liters,temperature_c,note`, the row `2027-01-04 10:00,1,000,15` is valid, and is read as
+  1 liter at 0 °C with the note "15". Give every row all its cells, even empty ones, and the extra
+  comma refuses the file.
 - A time is written `2027-01-05 06:30`, with seconds or a `T` if you like, and no zone. It's kept to
   the millisecond, and any finer digits are dropped. Use the same clock in every file, and one that
   isn't put back for the winter, or a sale in the repeated hour can land on the wrong side of a dip.

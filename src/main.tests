@@ -1061,3 +1061,13 @@ test "in any order of dips, what the message forbids is just what's refused" wit
     }
   })
 }
+
+test "a comma in a number goes unnoticed if the row leaves off a spare cell" with scenarios {
+  start = "time,liters,temperature_c,note\n2027-01-04 10:00,"
+  with_depot(() => {
+    expect run_files([("deliveries.csv", "{start}1,000,15\n")])
+      == run_files([("deliveries.csv", "{start}1,0,\n")])
+    expect run_files([("deliveries.csv", "{start}1,000,15,\n")])
+      == refused("deliveries.csv: a row has a different number of cells than the header, on line 2")
+  })
+}
