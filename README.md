@@ -190,8 +190,11 @@ A run is one or more consecutive periods. Its delivered, sold and loss are the s
 figures. Its uncertainty is the sum of those of its first dip, its last dip, and each period's
 delivered and sold, as rounded in step 4. The dips in between cancel, so they add nothing.
 
-- Only runs whose periods are all `ok` are searched, so that one theft or unrecorded delivery can't
-  pass for a slow leak, or hide one.
+- Only runs whose periods are all `ok` are searched, so that a theft that's flagged as a `LEAK`
+  can't also pass for a slow leak.
+- **A `LEAK` or `GAIN` period splits the search, and can hide a slow leak,** since the runs on each
+  side may be too short to show it. One unrecorded delivery is enough, and the exit code may then
+  be 0. So put your records right, and run it again.
 - A run's excess is its loss less its uncertainty. If any is above zero, the run with the greatest
   is a `SLOW LEAK`, and a tie goes to the fewest periods. That's repeated among the runs that share
   no period with one already found.

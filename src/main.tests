@@ -550,7 +550,7 @@ test "a run whose loss equals its uncertainty isn't a slow leak" with scenarios 
   })
 }
 
-test "a theft doesn't pass for a slow leak, and an unrecorded delivery doesn't hide one"
+test "a theft doesn't pass for a slow leak, and a gain doesn't cancel a run before it"
     with scenarios {
   report = """
     Liters at 15 °C
@@ -1069,5 +1069,40 @@ test "a comma in a number goes unnoticed if the row leaves off a spare cell" wit
       == run_files([("deliveries.csv", "{start}1,0,\n")])
     expect run_files([("deliveries.csv", "{start}1,000,15,\n")])
       == refused("deliveries.csv: a row has a different number of cells than the header, on line 2")
+  })
+}
+
+test "an unrecorded delivery splits the search, and can hide a slow leak" with scenarios {
+  dips = """
+    time,depth_mm,temperature_c
+    2027-01-04 06:00,2000,15
+    2027-01-05 06:00,1997.5,15
+    2027-01-06 06:00,1995,15
+    2027-01-07 06:00,2092.5,15
+    2027-01-08 06:00,2090,15
+    2027-01-09 06:00,2087.5,15
+
+    """
+  report = """
+    Liters at 15 °C
+
+    From              To                Opening  Delivered  Sold  Closing    Loss  Uncertainty  Verdict
+    2027-01-04 06:00  2027-01-05 06:00  20000.0        0.0   0.0  19975.0    25.0         56.9  ok
+    2027-01-05 06:00  2027-01-06 06:00  19975.0        0.0   0.0  19950.0    25.0         56.8  ok
+    2027-01-06 06:00  2027-01-07 06:00  19950.0        0.0   0.0  20925.0  -975.0         57.2  GAIN
+    2027-01-07 06:00  2027-01-08 06:00  20925.0        0.0   0.0  20900.0    25.0         57.6  ok
+    2027-01-08 06:00  2027-01-09 06:00  20900.0        0.0   0.0  20875.0    25.0         57.6  ok
+
+    In all: delivered 0.0, sold 0.0, loss -875.0, uncertainty 57.3.
+    No leak flagged in 5 periods.
+    Unexplained gain in 1 of 5 periods.
+
+    """
+  deliveries = "time,liters,temperature_c\n2027-01-06 12:00,1000,15\n"
+  with_depot(() => {
+    expect run_files([("dips.csv", dips)], "--slow-leaks") == CommandResult { stdout: report }
+
+    put_right = run_files([("dips.csv", dips), ("deliveries.csv", deliveries)], "--slow-leaks")
+    expect put_right.exit_code == 1 and put_right.stdout.ends_with("Slow leak flagged in 1 run.\n")
   })
 }
