@@ -1,15 +1,10 @@
 # Notes
 
-## Open question
-- Should a dip outside the table be accepted if the mean at its time is inside, as with 2999 and
-  3001 mm in a table that ends at 3000? Carrying on as if the mean had been written would accept it,
-  but SPEC.md and rule 3 refuse every dip outside the table. So it's refused, and its line is named.
-
 ## Rules that must always hold
 1. A deeper dip never gives less fuel.
 2. A dip at a depth that's in the table gives exactly the table's volume.
-3. A dip outside the table is refused, even one of several at a time. No dip inside it is refused
-   for being too deep or too shallow.
+3. A dip outside the table is refused, even one of several at a time whose mean is inside. No dip
+   inside it is refused for being too deep or too shallow.
 4. A period is flagged as a leak when its loss exceeds its combined uncertainty, and only then. A run
    is a slow leak only if its own loss exceeds its own uncertainty.
 5. A tank that lost nothing raises no alarm, however cold the night, as long as the curve is within
