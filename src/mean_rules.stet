@@ -107,7 +107,6 @@ proof fn chunks_are_by_time(readings: [Dip]) {
     // The readings are in order, so the first chunk's time never comes again.
     prove every reading in rest { reading.time > time }
     chunks_are_by_time(rest)
-    prove readings == first + rest
     prove at_time(readings, time) == first by {
       filter_all(first, reading => reading.time == time)
       filter_none(rest, reading => reading.time == time)
