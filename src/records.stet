@@ -105,6 +105,7 @@ fn decode_rows<T: csv.Csv + Owned>(lines: [Str]) -> Numbered<T> {
   var found = Numbered<T> { rows: [], lines: [] }, has_header = false
   for index, line in lines {
     invariant found.rows.size + Int(has_header) == row_count(lines[..index]) + 1
+    invariant not reader.is_mid_row()  // However a line is read, none of it is left for the next.
 
     if line.is_blank() {
       add_line(edit reader, "")  // The reader has to count it, but skips it only if it's empty.
