@@ -86,9 +86,9 @@ proof fn means_are_unique(dips: [Dip], others: [Dip], readings: [Dip]) {
 
   // Each list has all of the other's dips, and both are in order.
   prove every dip in dips { others.has(dip) } by { has_the_mean(others, readings, dip) }
-
-  // The same lemma gives the other direction.
-  prove every dip in others { dips.has(dip) } by { has_the_mean(dips, readings, dip) }
+  prove every dip in others { dips.has(dip) } by {
+    has_the_mean(dips, readings, dip)  // The same lemma gives the other direction.
+  }
 }
 
 proof fn has_the_mean(dips: [Dip], readings: [Dip], dip: Dip) {
