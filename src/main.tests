@@ -1,7 +1,7 @@
 // These tests run the real main on a simulated machine.
-import random
 import time
 import server/scenarios { CommandResult, run_command, start_command, write_file }
+import ./command/setup { refused }
 import ./depots { Depot, Scale }
 import ./model { Row, RunRow }
 import ./tank { Movement }
@@ -35,10 +35,6 @@ fn write_dips(rows: Str) {
 // Returns the loss, the uncertainty and the verdict of a report's first period.
 fn first_finding(result: CommandResult) -> Text {
   result.stdout.lines()[3].words().list().last_items(3).join(" ")
-}
-
-fn refused(message: Str) -> CommandResult {
-  CommandResult { exit_code: 2, stderr: "tankdip: {message}\n" }
 }
 
 test "a tank that balances exits with 0" with scenarios {
@@ -91,29 +87,6 @@ test "the report says how many deliveries and sales fall outside every period" w
     expect result.exit_code == 0
     expect result.stdout.lines().last()
       == "Not counted, because they fall outside every period: 1 delivery and 0 sales."
-  })
-}
-
-test "a dip above or below the table is refused, and no report is printed" with scenarios {
-  with_depot(() => {
-    for depth in ["99.999", "3000.001"] {
-      write_dips("2027-01-04 06:00,100,15\n2027-01-05 06:00,3000,15\n2027-01-06 06:00,{depth},15\n")
-      expect run_command(arguments) == refused(
-        "dips.csv: a dip of {depth} mm is outside the table (100 mm to 3000 mm), on line 4"
-      )
-    }
-  })
-}
-
-test "dips that make no period are refused" with scenarios {
-  with_depot(() => {
-    write_dips("2027-01-04 06:00,1000,15\n")
-    expect run_command(arguments)
-      == refused("dips.csv: it takes at least two dips to make a period")
-
-    write_dips("2027-01-04 06:00,1000,15\n2026-01-05 06:00,1000,15\n")
-    expect run_command(arguments)
-      == refused("dips.csv: a dip can't be earlier than the one before, on line 3")
   })
 }
 
@@ -744,202 +717,6 @@ test "the largest deliveries, a millisecond apart, still give a rate" with scena
   })
 }
 
-// Runs with the example's tolerances and no deliveries.
-fn run_repeats(
-  dips: Str,
-  strapping: Str = "depth_mm,liters\n0,0\n3000,30000\n",
-  sales: Str = "",
-  options: Str = "",
-) -> CommandResult {
-  write_file("table.csv", strapping)
-  write_dips(dips)
-  write_movements("deliveries.csv", "")
-  write_movements("sales.csv", sales)
-  run_command("{files} {example_options} {options}")
-}
-
-test "repeated dips give their means' report, with a single dip's uncertainty" with scenarios {
-  dips = """
-    2027-01-04 06:00,1728,11.0
-    2027-01-04 06:00,1730,11.2
-    2027-01-04 06:00,1729,10.8
-    2027-01-04 20:00,1506,12.5
-    2027-01-05 06:00,1495,3.4
-    2027-01-05 06:00,1497,3.6
-
-    """
-  report = """
-    Liters at 15 °C
-
-    From              To                Opening  Delivered    Sold  Closing  Loss  Uncertainty  Verdict
-    2027-01-04 06:00  2027-01-04 20:00  28006.6        0.0  4044.0  23956.5   6.1        105.6  ok
-    2027-01-04 20:00  2027-01-05 06:00  23956.5        0.0     0.0  23949.8   6.7         94.9  ok
-
-    No leak flagged in 2 periods.
-
-    """
-  with_depot(() => {
-    expect run_repeats(
-      dips,
-      example_table,
-      sales: "2027-01-04 13:00,2140.55,11.5\n2027-01-04 20:00,1893.20,12.5\n",
-    ) == CommandResult { stdout: report }
-  })
-}
-
-test "a mean is rounded before it's used" with scenarios {
-  dips = """
-    2027-01-04 06:00,5000,-3.01
-    2027-01-04 06:00,5000.001,-3.02
-    2027-01-05 06:00,5000,2.01
-    2027-01-05 06:00,5000.001,2.02
-    2027-01-06 06:00,4999,2
-    2027-01-06 06:00,5000,2
-    2027-01-06 06:00,5000,2.1
-
-    """
-  report = """
-    Liters at 15 °C
-
-    From              To                  Opening  Delivered  Sold    Closing     Loss  Uncertainty  Verdict
-    2027-01-04 06:00  2027-01-05 06:00  5075643.0        0.0   0.0  5054517.0  21126.0       8253.9  LEAK
-    2027-01-05 06:00  2027-01-06 06:00  5054517.0        0.0   0.0  5054137.4    379.6       8245.3  ok
-
-    Leak flagged in 1 of 2 periods.
-
-    """
-  with_depot(() => {
-    expect run_repeats(dips, "depth_mm,liters\n0,0\n10000,10000000\n")
-      == CommandResult { exit_code: 1, stdout: report }
-  })
-}
-
-test "dips share a time however it's written, and may differ by twice the tolerances"
-    with scenarios {
-  dips = """
-    2027-01-04 06:00,1998,14.5
-    2027-01-04 06:00,2002,15.5
-    2027-01-05 06:00,1895,15
-    2027-01-05T06:00:00,1891,15
-
-    """
-  report = """
-    Liters at 15 °C
-
-    From              To                Opening  Delivered    Sold  Closing  Loss  Uncertainty  Verdict
-    2027-01-04 06:00  2027-01-05 06:00  20000.0        0.0  1000.0  18930.0  70.0         59.5  LEAK
-
-    Leak flagged in 1 of 1 period.
-
-    """
-  with_depot(() => {
-    expect run_repeats(dips, sales: "2027-01-05 06:00,1000,15\n")
-      == CommandResult { exit_code: 1, stdout: report }
-  })
-}
-
-test "a slow leak is found from the means" with scenarios {
-  dips = """
-    2027-01-04 06:00,2000,15
-    2027-01-04 06:00,2000,15
-    2027-01-05 06:00,1997,15
-    2027-01-05 06:00,1999,15
-    2027-01-06 06:00,1996,15
-    2027-01-07 06:00,1993,15
-    2027-01-07 06:00,1995,15
-    2027-01-07 06:00,1994,15
-    2027-01-08 06:00,1991,15
-    2027-01-08 06:00,1992,15
-
-    """
-  report = """
-    Liters at 15 °C
-
-    From              To                Opening  Delivered  Sold  Closing  Loss  Uncertainty  Verdict
-    2027-01-04 06:00  2027-01-05 06:00  20000.0        0.0   0.0  19980.0  20.0         56.9  ok
-    2027-01-05 06:00  2027-01-06 06:00  19980.0        0.0   0.0  19960.0  20.0         56.8  ok
-    2027-01-06 06:00  2027-01-07 06:00  19960.0        0.0   0.0  19940.0  20.0         56.8  ok
-    2027-01-07 06:00  2027-01-08 06:00  19940.0        0.0   0.0  19915.0  25.0         56.8  ok
-
-    From              To                Periods  Loss  Uncertainty  Per day  Verdict
-    2027-01-04 06:00  2027-01-08 06:00        4  85.0         56.9     21.3  SLOW LEAK
-
-    In all: delivered 0.0, sold 0.0, loss 85.0, uncertainty 56.9.
-    Slow leak flagged in 1 run.
-
-    """
-  with_depot(() => {
-    expect run_repeats(dips, options: "--slow-leaks")
-      == CommandResult { exit_code: 1, stdout: report }
-  })
-}
-
-test "times are the same if they're in the same millisecond" with scenarios {
-  with_depot(() => {
-    start = "2027-01-04 06:00,2000,15\n2027-01-05 06:00,1999,15\n"
-    expect run_repeats("{start}2027-01-05 06:00:00.0009,2001,15\n")
-      == run_repeats("2027-01-04 06:00,2000,15\n2027-01-05 06:00,2000,15\n")
-    expect run_repeats("{start}2027-01-05 06:00:00.001,2001,15\n").stdout
-      .ends_with("No leak flagged in 2 periods.\n")
-  })
-}
-
-test "dips that are all at one time are refused" with scenarios {
-  with_depot(() => {
-    expect run_repeats("2027-01-04 06:00,2000,15\n2027-01-04 06:00,2001,15\n") == refused(
-      "dips.csv: it takes at least two dips to make a period, and those at one time count as one"
-    )
-  })
-}
-
-test "after repeated dips, the line that's named is still the file's own" with scenarios {
-  start = "2027-01-04 06:00,2000,15\n2027-01-04 06:00,2001,15\n"
-    + "2027-01-05 06:00,2000,15\n2027-01-05 06:00,2001,15\n"
-  with_depot(() => {
-    expect run_repeats("{start}2027-01-04 06:00,2000,15\n")
-      == refused("dips.csv: a dip can't be earlier than the one before, on line 6")
-    expect run_repeats("{start}\n2027-01-06 06:00,2998,15\n2027-01-06 06:00,3001,15\n")
-      == refused("dips.csv: a dip of 3001 mm is outside the table (0 mm to 3000 mm), on line 8")
-  })
-}
-
-test "dips at one time that disagree are refused" with scenarios {
-  depths = """
-    2027-01-04 06:00,2000,15
-    2027-01-05 06:00,1998,15
-    2027-01-05 06:00,2000,15
-    2027-01-05 06:00,2002.001,15
-    """
-  temperatures = """
-    2027-01-04 06:00,2000,15
-    2027-01-04 06:00,2000,16.01
-    2027-01-05 06:00,2000,15
-    """
-  with_depot(() => {
-    expect run_repeats(depths)
-      == refused("dips.csv: dips at one time disagree by more than twice --dipstick, on line 5")
-    expect run_repeats(temperatures)
-      == refused("dips.csv: dips at one time disagree by more than twice --thermometer, on line 3")
-  })
-}
-
-test "repeated dips give their means' report, whatever their order" (scale: Scale, seed: u64)
-    with scenarios {
-  depot = depots.draw_depot(scale, seed)
-  var rng = random.new(seed)
-  options = ["", "--slow-leaks"][rng.below(2)]
-  rows = depots.draw_repeats(edit rng, depot, may_slip: false)
-  var shuffled = copy rows
-  rng.shuffle(edit shuffled)
-  shuffled.sort_by(row => row.time)
-  with_depot(() => {
-    by_hand = run_on(Depot { ..depot, dips: model.expected_means(rows) }, options)
-    expect by_hand.stderr == ""
-    expect run_on(Depot { ..depot, dips: rows }, options) == by_hand
-    expect run_on(Depot { ..depot, dips: shuffled }, options) == by_hand
-  })
-}
-
 // Runs with the example's tolerances, on a straight table and no movements, but for these files.
 fn run_files(changed: [(Str, Str)], options: Str = "") -> CommandResult {
   write_file("table.csv", "depth_mm,liters\n0,0\n3000,30000\n")
@@ -1035,30 +812,6 @@ test "a spare column may be named by a number or a date, and quoted cells on one
   with_depot(() => {
     expect run_files([("dips.csv", dips), ("deliveries.csv", deliveries)])
       == CommandResult { exit_code: 1, stdout: report }
-  })
-}
-
-test "a dip that's earlier than the last is refused, though it's later than the first"
-    with scenarios {
-  dips = "2027-01-04 06:00,2000,15\n2027-01-06 06:00,2000,15\n2027-01-05 06:00,2000,15\n"
-  with_depot(() => {
-    expect run_repeats(dips)
-      == refused("dips.csv: a dip can't be earlier than the one before, on line 4")
-  })
-}
-
-test "in any order of dips, what the message forbids is just what's refused" with scenarios {
-  // The last is later than the rest, so that there are always two times.
-  days: List<Int> = [each(1..=3), each(1..=3), each(1..=3), 4]
-  with_depot(() => {
-    result = run_repeats(days.map(day => "2027-01-0{day} 06:00,2000,15\n").join(""))
-    if days.is_sorted() {
-      expect result.exit_code == 0
-    } else {
-      line = if days[1] < days[0] { 3 } else { 4 }
-      expect result
-        == refused("dips.csv: a dip can't be earlier than the one before, on line {line}")
-    }
   })
 }
 
