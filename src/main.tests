@@ -1,7 +1,7 @@
 // These tests run the real main on a simulated machine.
 import time
 import server/scenarios { CommandResult, run_command, start_command, write_file }
-import ./command/setup { refused }
+import ./command/setup { first_finding }
 import ./depots { Depot, Scale }
 import ./model { Row, RunRow }
 import ./tank { Movement }
@@ -30,11 +30,6 @@ fn with_depot(scene: fn()) {
 
 fn write_dips(rows: Str) {
   write_file("dips.csv", "time,depth_mm,temperature_c\n{rows}")
-}
-
-// Returns the loss, the uncertainty and the verdict of a report's first period.
-fn first_finding(result: CommandResult) -> Text {
-  result.stdout.lines()[3].words().list().last_items(3).join(" ")
 }
 
 test "a tank that balances exits with 0" with scenarios {
@@ -87,17 +82,6 @@ test "the report says how many deliveries and sales fall outside every period" w
     expect result.exit_code == 0
     expect result.stdout.lines().last()
       == "Not counted, because they fall outside every period: 1 delivery and 0 sales."
-  })
-}
-
-test "a file that's missing or faulty is named" with scenarios {
-  with_depot(() => {
-    expect run_command(arguments.replace("sales.csv", "gone.csv"))
-      == refused("gone.csv: no such file or folder")
-
-    write_file("sales.csv", "time,liters,temperature_c\n2027-01-04 18:00,-5,15\n")
-    expect run_command(arguments)
-      == refused("sales.csv: liters: must be from 0 to 1000000000, on line 2")
   })
 }
 
@@ -406,162 +390,5 @@ test "the table's tolerance takes no volume below zero" with scenarios {
     options = "--expansion 0 --dipstick 10 --thermometer 0 {exact_meters} --table-tolerance 50"
     result = run_command("{files} {options}")
     expect result.exit_code == 0 and first_finding(result) == "0.0 200.0 ok"
-  })
-}
-
-const one_file_for_both =
-  "--table table.csv --dips dips.csv --deliveries movements.csv --sales movements.csv"
-
-test "one file isn't accepted as both the deliveries and the sales" with scenarios {
-  with_depot(() => {
-    write_file("table.csv", straight_table)
-    write_dips("2027-01-04 06:00,900,15\n2027-01-05 06:00,800,15\n")
-
-    // It makes no difference if the row has no liters, or is outside every period.
-    write_movements(
-      "movements.csv",
-      each("2027-01-04 18:00,1000,15\n", "2027-01-04 18:00,0,15\n", "2026-01-04 18:00,1000,15\n"),
-    )
-    expect run_command("{one_file_for_both} {example_options}") == refused(
-      "movements.csv: one file can't be both the deliveries and the sales, unless it has no rows"
-    )
-  })
-}
-
-test "a file with only its first line may be both the deliveries and the sales" with scenarios {
-  with_depot(() => {
-    write_file("table.csv", straight_table)
-    write_dips("2027-01-04 06:00,900,15\n2027-01-05 06:00,899,15\n")
-    write_movements("movements.csv", each("", "\n \n"))
-    result = run_command("{one_file_for_both} {example_options}")
-    expect result.exit_code == 0 and first_finding(result) == "10.0 47.6 ok"
-  })
-}
-
-test "a copy of the sales, or another path to them, is accepted as the deliveries" with scenarios {
-  with_depot(() => {
-    write_movements("copy.csv", "2027-01-04 18:00,3000,15\n")
-    result = run_command(arguments.replace("deliveries.csv", each("copy.csv", "./sales.csv")))
-    expect result.exit_code == 0 and first_finding(result) == "-2000.0 44.2 GAIN"
-  })
-}
-
-test "one log may hold both the dips and the sales" with scenarios {
-  with_depot(() => {
-    write_file(
-      "dips.csv",
-      "time,depth_mm,temperature_c,liters\n"
-        + "2027-01-04 06:00,1000,15,0\n2027-01-05 06:00,1200,15,3000\n",
-    )
-    result = run_command(arguments.replace("sales.csv", "dips.csv"))
-    expect result.exit_code == 0 and first_finding(result) == "0.0 54.4 ok"
-  })
-}
-
-// Runs with the example's tolerances, on a straight table and no movements, but for these files.
-fn run_files(changed: [(Str, Str)], options: Str = "") -> CommandResult {
-  write_file("table.csv", "depth_mm,liters\n0,0\n3000,30000\n")
-  write_dips("2027-01-04 06:00,2000,15\n2027-01-04 20:00,2000,15\n")
-  write_movements("deliveries.csv", "")
-  write_movements("sales.csv", "")
-  for (file, text) in changed { write_file("./{file}", text) }
-  run_command("{files} {example_options} {options}")
-}
-
-fn refused_for_quote(file: Str, line: Int) -> CommandResult {
-  refused("{file}: a quote isn't closed, on line {line} (a row has to be one line)")
-}
-
-test "ditto marks on a short row can't make the next delivery or sale disappear" with scenarios {
-  file = each("deliveries.csv", "sales.csv")
-  movements = """
-    time,liters,temperature_c,by,note
-    2027-01-04 09:00,1000,15,Ann,first load
-    2027-01-04 10:00,1000,15,"
-    2027-01-04 11:00,1000,15,",late
-
-    """
-  dips = "time,depth_mm,temperature_c\n2027-01-04 06:00,2000,15\n2027-01-04 20:00,2200,15\n"
-  with_depot(() => {
-    expect run_files([("dips.csv", dips), (file, movements)]) == refused_for_quote(file, 3)
-  })
-}
-
-test "ditto marks on a short row can't make the next dip or table entry disappear" with scenarios {
-  dips = """
-    time,depth_mm,temperature_c,by,note
-    2027-01-04 06:00,2000,15,Ann,calm
-
-    2027-01-04 12:00,2000,15,"
-    2027-01-04 20:00,1900,15,",late
-
-    """
-  entries = """
-    depth_mm,liters,by,note
-    0,0,"
-    1500,14000,",dented
-    3000,30000,Ann,full
-
-    """
-  with_depot(() => {
-    expect run_files([("dips.csv", dips)]) == refused_for_quote("dips.csv", 4)
-    expect run_files([("table.csv", entries)]) == refused_for_quote("table.csv", 2)
-  })
-}
-
-fn refused_as_joined(file: Str, line: Int) -> CommandResult {
-  refused(
-    "{file}: the first line holds a date and time, so a row may be joined to it, on line {line}"
-  )
-}
-
-test "a delivery that's appended to a first line with no line end isn't lost" with scenarios {
-  deliveries = "time,liters,temperature_c,note2027-01-04 10:00,1000,15,Ann\n"
-  with_depot(() => {
-    expect run_files([("deliveries.csv", deliveries)]) == refused_as_joined("deliveries.csv", 1)
-  })
-}
-
-test "a file whose line ends have become spaces doesn't read as empty" with scenarios {
-  dips = "time,depth_mm,temperature_c\n2027-01-04 06:00,2000,15\n2027-01-04 20:00,1800,15\n"
-  sales = "\nliters,temperature_c,time,note 1000,15,2027-01-04T10:00:30,Ann"
-    + " 1000,15,2027-01-04T11:00:30,Bob "
-  with_depot(() => {
-    expect run_files([("dips.csv", dips), ("sales.csv", sales)])
-      == refused_as_joined("sales.csv", 2)
-  })
-}
-
-test "a spare column may be named by a number or a date, and quoted cells on one line are read"
-    with scenarios {
-  dips = "time,depth_mm,temperature_c\n2027-01-04 06:00,2000,15\n2027-01-04 20:00,2200,15\n"
-  deliveries = [
-    "time,liters,temperature_c,2,checked 2027-01-04",
-    `2027-01-04 09:00,1000,15,Ann,"Unit 4, Dock Road, Hull, HU1, gate 2"`,
-    `2027-01-04 10:00,1000,15,"""",due 2027-01-04 09:30`,
-    `2027-01-04 11:00,1000,15,"""","2"" hose"`,
-  ].join("\n")
-  report = """
-    Liters at 15 °C
-
-    From              To                Opening  Delivered  Sold  Closing    Loss  Uncertainty  Verdict
-    2027-01-04 06:00  2027-01-04 20:00  20000.0     3000.0   0.0  22000.0  1000.0         68.1  LEAK
-
-    Leak flagged in 1 of 1 period.
-
-    """
-  with_depot(() => {
-    expect run_files([("dips.csv", dips), ("deliveries.csv", deliveries)])
-      == CommandResult { exit_code: 1, stdout: report }
-  })
-}
-
-test "a comma in a number goes unnoticed if the row leaves off a spare cell" with scenarios {
-  start = "time,liters,temperature_c,note\n2027-01-04 10:00,"
-  with_depot(() => {
-    expect run_files([("deliveries.csv", "{start}1,000,15\n")])
-      == run_files([("deliveries.csv", "{start}1,0,\n")])
-    expect run_files([("deliveries.csv", "{start}1,000,15,\n")])
-      == refused("deliveries.csv: a row has a different number of cells than the header, on line 2")
   })
 }

@@ -28,6 +28,15 @@ pub data Setup {
   options: Text = example_options,
 }
 
+// A day with a delivery and a sale, which balance.
+pub const trading_day = Setup {
+  dips: dips_csv("2027-01-04 06:00,1000,15\n2027-01-05 06:00,1200,15\n"),
+  deliveries: movements_csv("2027-01-04 09:00,5000,15\n"),
+  sales: movements_csv("2027-01-04 18:00,3000,15\n"),
+  options: "--expansion 0.001 --dipstick 1 --thermometer 0.1"
+    + " --delivery-meter 0.5 --sales-meter 0.2",
+}
+
 pub fn Setup.run(self, more_options: Str = "") -> CommandResult {
   var result = CommandResult {}
   @on_machine(arguments => { result = run_command("{arguments} {more_options}") })
@@ -76,4 +85,9 @@ pub fn stamp(moment: Moment) -> Text { time.format(moment).trim_suffix("Z") }
 
 pub fn refused(message: Str) -> CommandResult {
   CommandResult { exit_code: 2, stderr: "tankdip: {message}\n" }
+}
+
+// Returns the loss, the uncertainty and the verdict of a report's first period.
+pub fn first_finding(result: CommandResult) -> Text {
+  result.stdout.lines()[3].words().list().last_items(3).join(" ")
 }
