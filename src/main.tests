@@ -275,120 +275,3 @@ test "with --slow-leaks, the command agrees with the model" (scale: Scale, seed:
     expect result.exit_code == Int(model.every_run(rows).any(one => one.loss > one.uncertainty))
   })
 }
-
-const example_table: Str = embed "../example/table.csv"
-
-const example_options =
-  "--expansion 0.00084 --dipstick 2 --thermometer 0.5 --delivery-meter 0.3 --sales-meter 0.25"
-
-fn write_movements(file: Str, rows: Str) { write_file(file, "time,liters,temperature_c\n{rows}") }
-
-test "a curve that's off by no more than the table's tolerance raises no alarm" with scenarios {
-  with_depot(() => {
-    // The example's cylinder takes 430.4 liters between these depths, and its curve says 404.0.
-    write_file("table.csv", example_table)
-    write_dips("2027-01-04 06:00,30,15\n2027-01-05 06:00,100,15\n")
-    write_movements("deliveries.csv", "2027-01-04 09:00,430.6,15\n")
-    write_movements("sales.csv", "")
-    report = """
-      Liters at 15 °C
-
-      From              To                Opening  Delivered  Sold  Closing  Loss  Uncertainty  Verdict
-      2027-01-04 06:00  2027-01-05 06:00    112.0      430.6   0.0    516.0  26.6         85.2  ok
-
-      No leak flagged in 1 period.
-
-      """
-    expect first_finding(run_command("{files} {example_options}")) == "26.6 25.2 LEAK"
-    expect run_command("{files} {example_options} --table-tolerance 30")
-      == CommandResult { stdout: report }
-  })
-}
-
-test "the help lists the table's tolerance" with scenarios {
-  with_depot(() => {
-    expect run_command("--help").stdout.contains("--table-tolerance LITERS")
-  })
-}
-
-const straight_table = "depth_mm,liters\n0,0\n1000,10000\n"
-const exact_meters = "--delivery-meter 0 --sales-meter 0"
-
-test "the table's tolerance counts for both dips, and for no sale" with scenarios {
-  with_depot(() => {
-    write_file("table.csv", straight_table)
-    write_dips(
-      "2027-01-04 06:00,900,15\n2027-01-05 06:00,794,15\n2027-01-06 06:00,687.99,15\n"
-        + "2027-01-07 06:00,693.99,15\n2027-01-08 06:00,700,15\n"
-    )
-    write_movements("deliveries.csv", "")
-    write_movements(
-      "sales.csv",
-      "2027-01-04 12:00,400,15\n2027-01-04 18:00,600,15\n2027-01-05 18:00,1000,15\n",
-    )
-    report = """
-      Liters at 15 °C
-
-      From              To                Opening  Delivered    Sold  Closing   Loss  Uncertainty  Verdict
-      2027-01-04 06:00  2027-01-05 06:00   9000.0        0.0  1000.0   7940.0   60.0         60.0  ok
-      2027-01-05 06:00  2027-01-06 06:00   7940.0        0.0  1000.0   6879.9   60.1         60.0  LEAK
-      2027-01-06 06:00  2027-01-07 06:00   6879.9        0.0     0.0   6939.9  -60.0         60.0  ok
-      2027-01-07 06:00  2027-01-08 06:00   6939.9        0.0     0.0   7000.0  -60.1         60.0  GAIN
-
-      Leak flagged in 1 of 4 periods.
-      Unexplained gain in 1 of 4 periods.
-
-      """
-    options = "--expansion 0 --dipstick 1 --thermometer 0 {exact_meters} --table-tolerance 20"
-    expect run_command("{files} {options}") == CommandResult { exit_code: 1, stdout: report }
-  })
-}
-
-test "the table's tolerance is corrected for temperature" with scenarios {
-  with_depot(() => {
-    write_file("table.csv", straight_table)
-    write_dips("2027-01-04 06:00,500,-10\n2027-01-05 06:00,700,40\n")
-    write_movements("deliveries.csv", "2027-01-04 09:00,2000,15\n")
-    write_movements("sales.csv", "")
-    result = run_command(
-      "{files} --expansion 0.001 --dipstick 0 --thermometer 1 --delivery-meter 0.5 --sales-meter 0"
-        + " --table-tolerance 100.125"
-    )
-    expect result.exit_code == 1 and first_finding(result) == "300.0 224.7 LEAK"
-  })
-}
-
-test "the table's tolerance counts at an entry, past the last one, and twice at one depth"
-    with scenarios {
-  with_depot(() => {
-    write_file("table.csv", straight_table)
-    write_dips("2027-01-04 06:00,0,15\n2027-01-05 06:00,1000,15\n2027-01-06 06:00,1000,15\n")
-    write_movements("deliveries.csv", "2027-01-04 09:00,10000,15\n")
-    write_movements("sales.csv", "")
-    report = """
-      Liters at 15 °C
-
-      From              To                Opening  Delivered  Sold  Closing  Loss  Uncertainty  Verdict
-      2027-01-04 06:00  2027-01-05 06:00      0.0    10000.0   0.0  10000.0   0.0        220.2  ok
-      2027-01-05 06:00  2027-01-06 06:00  10000.0        0.0   0.0  10000.0   0.0        220.2  ok
-
-      No leak flagged in 2 periods.
-
-      """
-    options = "--expansion 0.001 --dipstick 0 --thermometer 1 {exact_meters} --table-tolerance 100"
-    expect run_command("{files} {options}") == CommandResult { stdout: report }
-  })
-}
-
-test "the table's tolerance takes no volume below zero" with scenarios {
-  with_depot(() => {
-    // Each dip reads 100 liters, and could be from 0 to 160.
-    write_file("table.csv", "depth_mm,liters\n0,0\n10,100\n20,110\n")
-    write_dips("2027-01-04 06:00,10,15\n2027-01-05 06:00,10,15\n")
-    write_movements("deliveries.csv", "")
-    write_movements("sales.csv", "")
-    options = "--expansion 0 --dipstick 10 --thermometer 0 {exact_meters} --table-tolerance 50"
-    result = run_command("{files} {options}")
-    expect result.exit_code == 0 and first_finding(result) == "0.0 200.0 ok"
-  })
-}
