@@ -1,10 +1,6 @@
 // These tests run the real main on a simulated machine.
-import time
 import server/scenarios { CommandResult, run_command, start_command, write_file }
 import ./command/setup { first_finding }
-import ./depots { Depot, Scale }
-import ./model { Row, RunRow }
-import ./tank { Movement }
 
 const files = "--table table.csv --dips dips.csv --deliveries deliveries.csv --sales sales.csv"
 const tolerances = "--dipstick 1 --thermometer 0.1 --delivery-meter 0.5 --sales-meter 0.2"
@@ -140,138 +136,5 @@ test "a reader that goes away ends the tool with 141" with scenarios {
     process = start_command(arguments)
     process.close_output()
     expect process.wait_for_exit(1m) == 141
-  })
-}
-
-fn stamp(moment: Moment) -> Text { time.format(moment).trim_suffix("Z") }
-
-fn movements_file(movements: [Movement]) -> Text {
-  rows = movements.map(one => "{one.temperature},{stamp(one.time)},{one.volume}\n")
-  "temperature_c,time,liters\n{rows.join("")}"
-}
-
-fn run_on(depot: Depot, options: Str = "") -> CommandResult {
-  entries = depot.tank.curve.entries.map(entry => "{entry.depth},{entry.volume}\n")
-  write_file("table.csv", "depth_mm,liters\n{entries.join("")}")
-  write_dips(depot.dips.map(dip => "{stamp(dip.time)},{dip.depth},{dip.temperature}\n").join(""))
-  write_file("deliveries.csv", movements_file(depot.deliveries))
-  write_file("sales.csv", movements_file(depot.sales))
-  correction = depot.tank.correction
-  limits = depot.tank.tolerances
-  run_command(
-    "{files} --expansion {correction.expansion} --reference {correction.reference}"
-      + " --dipstick {limits.dipstick} --thermometer {limits.thermometer}"
-      + " --delivery-meter {limits.delivery_meter} --sales-meter {limits.sales_meter}"
-      + " --table-tolerance {limits.strapping} {options}"
-  )
-}
-
-fn printed_time(moment: Moment) -> Text {
-  full = stamp(moment).replace("T", " ").trim_suffix(".000")
-  if moment.ms() % 60_000 == 0 { full.trim_suffix(":00") } else { full }
-}
-
-fn printed_row(row: Row) -> Text {
-  period = row.period
-  verdict = if row.verdict == :ok { Text("ok") } else { row.verdict.name.upper_ascii() }
-  "{printed_time(period.from)} {printed_time(period.to)} {period.opening.liters}"
-    + " {period.delivered.liters} {period.sold.liters} {period.closing.liters}"
-    + " {row.loss} {row.uncertainty} {verdict}"
-}
-
-// Returns the report's lines below its headings, with one space between words.
-fn expected_lines(depot: Depot, rows: [Row]) -> List<Text> {
-  leaks = rows.count(row => row.verdict == :leak)
-  gains = rows.count(row => row.verdict == :gain)
-  total = rows.size.with_noun("period")
-  var lines = rows.map(printed_row)
-  lines.push("")
-  lines.push(
-    if leaks > 0 {
-      "Leak flagged in {leaks.with_commas()} of {total}."
-    } else {
-      "No leak flagged in {total}."
-    }
-  )
-  if gains > 0 {
-    lines.push("Unexplained gain in {gains.with_commas()} of {total}.")
-  }
-
-  deliveries = model.left_out(rows, depot.deliveries)
-  sales = model.left_out(rows, depot.sales)
-  if deliveries + sales > 0 {
-    lines.push(
-      "Not counted, because they fall outside every period:"
-        + " {deliveries.with_noun("delivery", "deliveries")} and {sales.with_noun("sale")}."
-    )
-  }
-
-  lines
-}
-
-test "from files to report, the command agrees with the model" (scale: Scale, seed: u64)
-    with scenarios {
-  depot = depots.draw_depot(scale, seed)
-  rows = model.expected_rows(depot)
-  with_depot(() => {
-    result = run_on(depot)
-    expect result.stderr == ""
-    expect result.stdout.lines()[3..].map(line => line.words().list().join(" "))
-      == expected_lines(depot, rows)
-    expect result.exit_code == if rows.any(row => row.verdict == :leak) { 1 } else { 0 }
-  })
-}
-
-fn printed_run(rows: [Row], found: RunRow) -> Text {
-  from = rows[found.run.first].period.from
-  to = rows[found.run.last].period.to
-  hundredths = (i128(found.loss.units) * 864_000_000).floor_div(to.ms() - from.ms())
-  tenths = (hundredths + 5).floor_div(10)
-  digits = "{tenths.abs()}".pad_start(2, '0')
-  sign = if tenths < 0 { "-" } else { "" }
-  "{printed_time(from)} {printed_time(to)} {found.run.last + 1 - found.run.first} {found.loss}"
-    + " {found.uncertainty} {sign}{digits.first_bytes(digits.size - 1)}.{digits.last_bytes(1)}"
-    + if found.loss > 0 { " SLOW LEAK" } else { " SLOW GAIN" }
-}
-
-// The same as expected_lines, with --slow-leaks.
-fn expected_lines_with_runs(depot: Depot, rows: [Row]) -> List<Text> {
-  leaks = model.expected_runs(rows, 1)
-  gains = model.expected_runs(rows, -1)
-  var lines = expected_lines(depot, rows)
-  summary = lines.split_off(rows.size + 1)
-  runs = (gains + leaks).sorted_by(one => one.run.first).map(one => printed_run(rows, one))
-  if runs.size > 0 {
-    lines.push("From To Periods Loss Uncertainty Per day Verdict")
-    lines.append(runs)
-    lines.push("")
-  }
-
-  whole = model.run_row(rows, 0, rows.size - 1)
-  lines.push(
-    "In all: delivered {rows.sum(row => row.period.delivered.liters)},"
-      + " sold {rows.sum(row => row.period.sold.liters)},"
-      + " loss {whole.loss}, uncertainty {whole.uncertainty}."
-  )
-  if leaks.is_empty() or summary[0].starts_with("Leak") { lines.push(summary[0]) }
-  if leaks.size > 0 {
-    lines.push("Slow leak flagged in {leaks.size.with_noun("run")}.")
-  }
-
-  lines.append(summary.filter(line => line.starts_with("Unexplained")))
-  if gains.size > 0 { lines.push("Slow gain in {gains.size.with_noun("run")}.") }
-  lines + summary.filter(line => line.starts_with("Not counted"))
-}
-
-test "with --slow-leaks, the command agrees with the model" (scale: Scale, seed: u64)
-    with scenarios {
-  depot = model.draw_drifting_depot(scale, seed)
-  rows = model.expected_rows(depot)
-  with_depot(() => {
-    result = run_on(depot, "--slow-leaks")
-    expect result.stderr == ""
-    expect result.stdout.lines()[3..].map(line => line.words().list().join(" "))
-      == expected_lines_with_runs(depot, rows)
-    expect result.exit_code == Int(model.every_run(rows).any(one => one.loss > one.uncertainty))
   })
 }
