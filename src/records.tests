@@ -39,6 +39,13 @@ test "a needed column that's named twice is refused, since either could be meant
     == "the first line names the column liters more than once"
 }
 
+test "of a missing column and a doubled one, the first that's needed is told of" {
+  expect refusal_of(() => read_movements("liters,time,time\n"))
+    == "the first line names the column time more than once"
+  expect refusal_of(() => read_movements("liters,liters,temperature_c\n"))
+    == "the first line must name the columns time,liters,temperature_c"
+}
+
 test "a header is accepted exactly when it names each needed column once" (seed: u64) {
   var rng = random.new(seed)
   needed: List<(Text, Text)> = [

@@ -28,6 +28,8 @@ test "a dip above or below the table is refused, and no report is printed" with 
 
 test "a reading outside the table is named by its own line, though its mean is inside"
     with scenarios {
+  expect run_dips("2027-01-04 06:00,2000,15\n2027-01-04 20:00,2998,15\n2027-01-04 20:00,3001,15\n")
+    == refused("dips.csv: a dip of 3001 mm is outside the table (0 mm to 3000 mm), on line 4")
   expect run_dips("{repeats}\n2027-01-06 06:00,2998,15\n2027-01-06 06:00,3001,15\n")
     == refused("dips.csv: a dip of 3001 mm is outside the table (0 mm to 3000 mm), on line 8")
 }
@@ -68,6 +70,11 @@ test "dips at one time that disagree are refused" with scenarios {
     == refused("dips.csv: dips at one time disagree by more than twice --dipstick, on line 5")
   expect run_dips(temperatures)
     == refused("dips.csv: dips at one time disagree by more than twice --thermometer, on line 3")
+}
+
+test "a number out of range is named ahead of a disagreement above it" with scenarios {
+  dips = "2027-01-04 06:00,2000,15\n2027-01-04 06:00,2010,15\n2027-01-04 20:00,190000,15\n"
+  expect run_dips(dips) == refused("dips.csv: depth_mm: must be from 0 to 100000, on line 4")
 }
 
 test "repeated dips give their means' report, with a single dip's uncertainty" with scenarios {

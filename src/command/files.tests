@@ -1,12 +1,24 @@
 // Which files the command reads, and which it refuses.
 import server/scenarios { CommandResult }
-import ./setup { Setup, dips_csv, file_options, first_finding, movements_csv, refused, trading_day }
+import ./setup {
+  Setup, dips_csv, file_options, first_finding, movements_csv, refused, table_csv, trading_day,
+}
 
 test "a file that's missing or faulty is named" with scenarios {
   expect Setup { files: file_options.replace("sales.csv", "gone.csv") }.run()
     == refused("gone.csv: no such file or folder")
   expect Setup { sales: movements_csv("2027-01-04 18:00,-5,15\n") }.run()
     == refused("sales.csv: liters: must be from 0 to 1000000000, on line 2")
+}
+
+test "a table whose volume falls by a milliliter is refused at that line" with scenarios {
+  expect Setup { table: table_csv("0,0\n\n1500,15000\n3000,14999.999\n") }.run()
+    == refused("table.csv: a deeper entry can't hold less fuel, on line 5")
+}
+
+test "a file with nothing in it doesn't read as no sales" with scenarios {
+  expect Setup { sales: "" }.run()
+    == refused("sales.csv: the first line must name the columns time,liters,temperature_c")
 }
 
 const sales_for_both = file_options.replace("deliveries.csv", "sales.csv")
@@ -45,6 +57,22 @@ test "one log may hold both the dips and the sales" with scenarios {
   }.run()
 
   expect result.exit_code == 0 and first_finding(result) == "0.0 54.4 ok"
+}
+
+test "a spreadsheet's export is read, and its identical rows both count" with scenarios {
+  dips = dips_csv("2027-01-04 06:00,2000,15\n2027-01-04 20:00,1900,15\n")
+  sale = "C, 15 ,2027-01-04 10:00,L,500\r\n"
+  sales = "\u{feff}Unit, Temperature_C ,TIME,unit,Liters\r\n{sale} \t\r\n{sale}"
+  report = """
+    Liters at 15 °C
+
+    From              To                Opening  Delivered    Sold  Closing  Loss  Uncertainty  Verdict
+    2027-01-04 06:00  2027-01-04 20:00  20000.0        0.0  1000.0  19000.0   0.0         59.5  ok
+
+    No leak flagged in 1 period.
+
+    """
+  expect Setup { dips, sales }.run() == CommandResult { stdout: report }
 }
 
 test "a spare column may be named by a number or a date, and quoted cells on one line are read"
@@ -116,6 +144,13 @@ test "a delivery that's appended to a first line with no line end isn't lost" wi
   expect Setup { deliveries }.run() == refused_as_joined("deliveries.csv", 1)
 }
 
+test "a joined row is told of ahead of a doubled column, but not of a missing one" with scenarios {
+  doubled = "time,liters,temperature_c,liters,note2027-01-04 10:00,1000,15,1000,Ann\n"
+  expect Setup { deliveries: doubled }.run() == refused_as_joined("deliveries.csv", 1)
+  expect Setup { deliveries: "time,liters,temperature_c2027-01-04 10:00,1000,15\n" }.run()
+    == refused("deliveries.csv: the first line must name the columns time,liters,temperature_c")
+}
+
 test "a file whose line ends have become spaces doesn't read as empty" with scenarios {
   dips = dips_csv("2027-01-04 06:00,2000,15\n2027-01-04 20:00,1800,15\n")
   sales = "\nliters,temperature_c,time,note 1000,15,2027-01-04T10:00:30,Ann"
@@ -129,4 +164,13 @@ test "a comma in a number goes unnoticed if the row leaves off a spare cell" wit
     == Setup { deliveries: "{start}1,0,\n" }.run()
   expect Setup { deliveries: "{start}1,000,15,\n" }.run()
     == refused("deliveries.csv: a row has a different number of cells than the header, on line 2")
+}
+
+test "a row is lost inside a line that's valid as one row" with scenarios {
+  first = "2027-01-04 10:00,1000,15"
+  second = "2027-01-04 11:00,1000,15"
+  lone_cr = "time,liters,temperature_c,by\n{first},\"\r{second},\"\n"
+  joined = "time,liters,temperature_c,by,note,pump\n{first},Ann{second}\n"
+  expect Setup { deliveries: each(lone_cr, joined) }.run()
+    == Setup { deliveries: movements_csv(first) }.run()
 }

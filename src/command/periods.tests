@@ -1,6 +1,6 @@
 // What the command says of each period, and how it exits.
 import server/scenarios { CommandResult, start_command }
-import ./setup { Setup, dips_csv, first_finding, trading_day }
+import ./setup { Setup, dips_csv, first_finding, movements_csv, trading_day }
 
 test "a tank that balances exits with 0" with scenarios {
   // The uncertainties are 11.1, 25.6, 6.4 and 11.3, each rounded up.
@@ -44,6 +44,35 @@ test "the report says how many deliveries and sales fall outside every period" w
   expect result.exit_code == 0
   expect result.stdout.lines().last()
     == "Not counted, because they fall outside every period: 1 delivery and 0 sales."
+}
+
+test "a movement at the very time of a dip counts as before it" with scenarios {
+  result = Setup {
+    dips: dips_csv("2027-01-04 20:00,2000,20\n2027-01-05 06:00,1863,0\n"),
+    deliveries: movements_csv("2027-01-04 20:00,5000,20\n"),
+    sales: movements_csv(
+      "2027-01-05 06:00:01,300,20\n2027-01-05 06:00,1000,20\n2027-01-04 20:00,700,20\n"
+    ),
+    options: "--expansion 0.001 --dipstick 1 --thermometer 0 --delivery-meter 0.3 --sales-meter 0.5",
+  }.run("--reference 20")
+
+  report = """
+    Liters at 20 °C
+
+    From              To                Opening  Delivered    Sold  Closing  Loss  Uncertainty  Verdict
+    2027-01-04 20:00  2027-01-05 06:00  20000.0        0.0  1000.0  19002.6  -2.6         25.2  ok
+
+    No leak flagged in 1 period.
+    Not counted, because they fall outside every period: 1 delivery and 2 sales.
+
+    """
+  expect result == CommandResult { stdout: report }
+}
+
+test "a temperature in Fahrenheit is in range, and can hide a leak" with scenarios {
+  celsius = Setup { dips: dips_csv("2027-01-04 06:00,2000,15\n2027-01-04 20:00,1970,5\n") }
+  fahrenheit = Setup { dips: dips_csv("2027-01-04 06:00,2000,59\n2027-01-04 20:00,1970,41\n") }
+  expect celsius.run().exit_code == 1 and fahrenheit.run().exit_code == 0
 }
 
 test "a reader that goes away ends the tool with 141" with scenarios {
