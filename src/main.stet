@@ -3,9 +3,12 @@ import cli
 import io
 import system
 import ./correction { Correction }
+import ./csv_rows { Numbered }
 import ./curve { Curve }
+import ./problems
 import ./readings
-import ./records { Numbered, Refusal }
+import ./records
+import ./refusal { Refusal }
 import ./report { Report }
 import ./tank { Dip, Movement, Tank, Tolerances }
 import ./units {
@@ -125,7 +128,7 @@ fn reconcile_files(options: Options) -> Report {
 
   tank = Tank { curve, correction: options.correction(), tolerances: options.tolerances() }
   dips = readings.mean_dips(tank, written.rows) catch problem {
-    fail refusal_in(options.dips, records.dip_refusal(written, curve, problem))
+    fail refusal_in(options.dips, problems.dip_refusal(written, curve, problem))
   }
 
   Report(tank, dips, deliveries, sales, options.slow_leaks)

@@ -1,4 +1,5 @@
 import random
+import ./refusal { Refusal }
 
 const table_header = "depth_mm,liters\n"
 const dips_header = "time,depth_mm,temperature_c\n"
