@@ -5,6 +5,7 @@ import system
 import ./correction { Correction }
 import ./csv_rows { Numbered }
 import ./curve { Curve }
+import ./layout
 import ./problems
 import ./readings
 import ./records
@@ -153,7 +154,7 @@ fn main() -> u8 {
     if io.with_stdout failed _ {
       result == 3
     } else {
-      result == Int(report.has_leak()) and io.printed() == report.render().bytes
+      result == Int(report.has_leak()) and io.printed() == layout.render(report).bytes
     }
   }
 
@@ -162,7 +163,7 @@ fn main() -> u8 {
   // Keeping just the last of two sales files would make the first one's sales look like a leak.
   options = cli.read<Options>("tankdip", reject_repeats: true) catch e { return cli.report(e) }
   report = reconcile_files(options) catch refusal { return stop(:refused, refusal.message) }
-  io.with_stdout(print => print(report.render())) catch e {
+  io.with_stdout(print => print(layout.render(report))) catch e {
     return stop(:output_lost, "the report is incomplete: {e}")
   }
 

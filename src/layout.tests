@@ -1,5 +1,5 @@
 import ./fixtures { dip, movement, perfect, upright_tank }
-import ./tank { Dip, Tolerances }
+import ./tank { Dip, Movement, Tolerances }
 import ./units { Depth }
 
 fn day(number: Int, closing_depth: Depth) -> Period {
@@ -15,7 +15,7 @@ fn day(number: Int, closing_depth: Depth) -> Period {
 
 test "each period has a line, and the verdicts are counted" {
   report = Report { reference: 15.56, periods: [day(1, 1030.05), day(2, 1000), day(3, 1040)] }
-  expect report.render() == """
+  expect render(report) == """
     Liters at 15.56 °C
 
     From              To                Opening  Delivered   Sold  Closing    Loss  Uncertainty  Verdict
@@ -31,13 +31,13 @@ test "each period has a line, and the verdicts are counted" {
 
 test "the counts of leaks and gains have commas" {
   periods = List.filled(1200, day(1, 1000)) + List.filled(1800, day(2, 1040))
-  expect Report { reference: 15, periods }.render().ends_with(
+  expect render(Report { reference: 15, periods }).ends_with(
     "\nLeak flagged in 1,200 of 3,000 periods.\nUnexplained gain in 1,800 of 3,000 periods.\n"
   )
 }
 
 test "a report with no leak says so" {
-  report = Report { reference: 20, periods: [day(1, 1030)] }.render()
+  report = render(Report { reference: 20, periods: [day(1, 1030)] })
   expect report.starts_with("Liters at 20 °C\n")
   expect report.ends_with("ok\n\nNo leak flagged in 1 period.\n")
 }
@@ -51,8 +51,7 @@ test "deliveries and sales that no period has are counted apart, each kind by it
 
   report = Report(upright_tank(perfect), dips, moved[1..3], moved[1..])
   expect report.periods[0].delivered.liters == 10 and report.periods[0].sold.liters == 10
-  expect report.render().ends_with("outside every period: 0 deliveries and 1 sale.\n")
-  expect Report(upright_tank(perfect), dips, moved, moved[1..3])
-    .render()
+  expect render(report).ends_with("outside every period: 0 deliveries and 1 sale.\n")
+  expect render(Report(upright_tank(perfect), dips, moved, moved[1..3]))
     .ends_with("outside every period: 2 deliveries and 0 sales.\n")
 }
