@@ -8,7 +8,7 @@ import ./units { Degrees, Liters, Millimeters, PerDegree, Percent }
 // In the tiny tank, rounding and ties decide most figures. The largest is at the program's limits.
 // The columns are the most that's drawn, in each quantity's smallest unit.
 pub table Scale | micrometers: Int | milliliters: Int | dipstick: Int | thermometer: Int
-    | meter: Int | strapping: Int {
+    | meter: Int | table_tolerance: Int {
   tiny    | 50          | 2000              | 5           | 300  | 3000    | 500
   usual   | 3_000_000   | 60_000_000        | 30_000      | 300  | 3000    | 300_000
   largest | 100_000_000 | 1_000_000_000_000 | 100_000_000 | 2000 | 100_000 | 1_000_000_000
@@ -65,7 +65,7 @@ pub fn draw_depot(scale: Scale, seed: u64, most_dips: Int = 6) -> Depot {
       reference: Degrees.units(draw(edit rng, 0, 5000)),
     },
     tolerances: Tolerances {
-      strapping: Liters.units(draw(edit rng, 0, scale.strapping)),
+      table: Liters.units(draw(edit rng, 0, scale.table_tolerance)),
       dipstick: Millimeters.units(draw(edit rng, 0, scale.dipstick)),
       thermometer: Degrees.units(draw(edit rng, 0, scale.thermometer)),
       delivery_meter: Percent.units(draw(edit rng, 0, scale.meter)),

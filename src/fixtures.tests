@@ -28,7 +28,7 @@ pub fn strapped_cylinder(spacing_mm: Int) -> Curve {
 }
 
 pub const perfect = Tolerances {
-  strapping: 0,
+  table: 0,
   dipstick: 0,
   thermometer: 0,
   delivery_meter: 0,

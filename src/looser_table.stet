@@ -10,7 +10,7 @@ pub proof fn table_tolerance_flags_no_new_leak(
   sales: [Movement],
   searches_runs: Bool,
 ) {
-  require can_reconcile(tank.curve, dips) and tank.tolerances.strapping <= larger
+  require can_reconcile(tank.curve, dips) and tank.tolerances.table <= larger
 
   spec looser = tank.with_table_tolerance(larger)
   claim if Report.new(tank, dips, deliveries, sales, searches_runs) returns was {

@@ -20,10 +20,10 @@ import ./units {
 // Compares a fuel tank's dips with its deliveries and sales, and flags each period whose loss is
 // more than the instruments can explain. Exits with 1 if it flags a leak.
 data Options {
-  strapping: cli.File,                   // CSV with the columns depth_mm,liters
-  dips: cli.File,                        // CSV with the columns time,depth_mm,temperature_c
-  deliveries: cli.File,                  // CSV with the columns time,liters,temperature_c
-  sales: cli.File,                       // CSV with the columns time,liters,temperature_c
+  table_file: cli.File,                  // CSV with the columns depth_mm,liters
+  dips_file: cli.File,                   // CSV with the columns time,depth_mm,temperature_c
+  deliveries_file: cli.File,             // CSV with the columns time,liters,temperature_c
+  sales_file: cli.File,                  // CSV with the columns time,liters,temperature_c
   expansion: Expansion,                  // the fuel's expansion for each °C, such as 0.00084
   reference: ReferenceTemperature = 15,  // the temperature that liters are corrected to
   dipstick: DipstickTolerance,           // the most that a dip can be off by
@@ -35,10 +35,10 @@ data Options {
 }
 
 Options is cli.Cli {
-  strapping as "--table FILE",
-  dips as "--dips FILE",
-  deliveries as "--deliveries FILE",
-  sales as "--sales FILE",
+  table_file as "--table FILE",
+  dips_file as "--dips FILE",
+  deliveries_file as "--deliveries FILE",
+  sales_file as "--sales FILE",
   expansion as "--expansion FRACTION",
   reference as "--reference CELSIUS",
   dipstick as "--dipstick MM",
@@ -62,7 +62,7 @@ fn Options.correction(self) -> Correction {
 
 fn Options.tolerances(self) -> Tolerances {
   Tolerances {
-    strapping: @table_tolerance,
+    table: @table_tolerance,
     dipstick: @dipstick,
     thermometer: @thermometer,
     delivery_meter: @delivery_meter,
@@ -87,7 +87,7 @@ fn reconcile_files(options: Options) -> Report {
   claim before Report.new(tank, _, _, _, searches_runs) {
     tank.correction.expansion == options.expansion
       and tank.correction.reference == options.reference
-      and tank.tolerances.strapping == options.table_tolerance
+      and tank.tolerances.table == options.table_tolerance
       and tank.tolerances.dipstick == options.dipstick
       and tank.tolerances.thermometer == options.thermometer
       and tank.tolerances.delivery_meter == options.delivery_meter
@@ -97,39 +97,40 @@ fn reconcile_files(options: Options) -> Report {
 
   // Each file is used for what its option says, and none is done without.
   claim before Report.new(tank, dips, deliveries, sales, _) {
-    (any load<Curve>(file, _) returned curve { file == options.strapping and curve == tank.curve })
+    (any load<Curve>(file, _) returned curve { file == options.table_file and curve == tank.curve })
       and (any load<Numbered<Dip>>(file, _) returned found {
-        file == options.dips and any readings.mean_dips(used, rows) returned means {
+        file == options.dips_file and any readings.mean_dips(used, rows) returned means {
           used == tank and rows == found.rows and means == dips
         }
       })
       and (any load<List<Movement>>(file, _) returned found {
-        file == options.deliveries and found == deliveries
+        file == options.deliveries_file and found == deliveries
       })
       and (any load<List<Movement>>(file, _) returned found {
-        file == options.sales and found == sales
+        file == options.sales_file and found == sales
       })
   }
 
   // No row of a file that's named twice counts as both a delivery and a sale, which would cancel.
   claim before Report.new(_, _, deliveries, sales, _) {
-    if options.deliveries.text() == options.sales.text() {
+    if options.deliveries_file.text() == options.sales_file.text() {
       deliveries.is_empty() and sales.is_empty()
     }
   }
 
-  curve = load(options.strapping, records.read_table)
-  written = load(options.dips, records.read_dips)
-  deliveries = load(options.deliveries, records.read_movements)
-  sales = load(options.sales, records.read_movements)
-  if options.deliveries.text() == options.sales.text() and deliveries.size + sales.size > 0 {
+  curve = load(options.table_file, records.read_table)
+  written = load(options.dips_file, records.read_dips)
+  deliveries = load(options.deliveries_file, records.read_movements)
+  sales = load(options.sales_file, records.read_movements)
+  if options.deliveries_file.text() == options.sales_file.text()
+      and deliveries.size + sales.size > 0 {
     message = "one file can't be both the deliveries and the sales, unless it has no rows"
-    fail refusal_in(options.sales, Refusal { message })
+    fail refusal_in(options.sales_file, Refusal { message })
   }
 
   tank = Tank { curve, correction: options.correction(), tolerances: options.tolerances() }
   dips = readings.mean_dips(tank, written.rows) catch problem {
-    fail refusal_in(options.dips, problems.dip_refusal(written, curve, problem))
+    fail refusal_in(options.dips_file, problems.dip_refusal(written, curve, problem))
   }
 
   Report(tank, dips, deliveries, sales, options.slow_leaks)

@@ -85,7 +85,7 @@ fn stock(tank: Tank, dip: Dip) -> Reading {
     tank.curve.volume_at(Millimeters.units(inside)).units
   })
 
-  slack = tank.tolerances.strapping.units
+  slack = tank.tolerances.table.units
   lowered = volumes.map(volume => if volume > slack { volume - slack } else { 0 })
   raised = volumes.map(volume => volume + slack)
   reading(tank, volumes[1], lowered + raised, dip.temperature.units)

@@ -51,18 +51,19 @@ fn rounded(estimate: Estimate) -> Figure {
   }
 }
 
-pub spec fn metered_amount(tank: Tank, movements: [Movement]) -> Int {
+// These two are in picoliters, before any rounding.
+pub spec fn total_amount(tank: Tank, movements: [Movement]) -> Int {
   movements.sum(movement => tank.correction.apply(movement.volume, movement.temperature))
 }
 
-pub spec fn metered_uncertainty(tank: Tank, movements: [Movement], meter: MeterTolerance) -> Int {
-  movements.sum(movement => tank.meter_uncertainty(movement, meter))
+pub spec fn total_uncertainty(tank: Tank, movements: [Movement], meter: MeterTolerance) -> Int {
+  movements.sum(movement => tank.movement_uncertainty(movement, meter))
 }
 
 // A meter that reads high does so all day, so its errors add up and don't cancel.
 fn total(tank: Tank, movements: [Movement], meter: MeterTolerance) -> Estimate {
-  claim result.amount == metered_amount(tank, movements)
-  claim result.uncertainty == metered_uncertainty(tank, movements, meter)
+  claim result.amount == total_amount(tank, movements)
+  claim result.uncertainty == total_uncertainty(tank, movements, meter)
 
   Estimate {
     amount: movements.sum(movement => tank.metered(movement, meter).amount),
@@ -94,12 +95,12 @@ pub fn Period.new(
   claim result.opening.is_rounded_from(tank.stock(opening).amount, tank.dip_uncertainty(opening))
   claim result.closing.is_rounded_from(tank.stock(closing).amount, tank.dip_uncertainty(closing))
   claim result.delivered.is_rounded_from(
-    metered_amount(tank, deliveries),
-    metered_uncertainty(tank, deliveries, tank.tolerances.delivery_meter),
+    total_amount(tank, deliveries),
+    total_uncertainty(tank, deliveries, tank.tolerances.delivery_meter),
   )
   claim result.sold.is_rounded_from(
-    metered_amount(tank, sales),
-    metered_uncertainty(tank, sales, tank.tolerances.sales_meter),
+    total_amount(tank, sales),
+    total_uncertainty(tank, sales, tank.tolerances.sales_meter),
   )
 
   Period {
@@ -125,7 +126,7 @@ pub spec fn Period.exact_loss(self) -> Int {
   @opening.liters.units + @delivered.liters.units - @sold.liters.units - @closing.liters.units
 }
 
-pub spec fn Period.meter_uncertainty(self) -> Int {
+pub spec fn Period.delivered_and_sold_uncertainty(self) -> Int {
   @delivered.uncertainty.units + @sold.uncertainty.units
 }
 
@@ -169,7 +170,7 @@ pub proof fn table_tolerance_raises_no_alarm(
   closing: Dip,
 ) {
   require tank.curve.covers(opening.depth) and tank.curve.covers(closing.depth)
-  require tank.tolerances.strapping <= larger
+  require tank.tolerances.table <= larger
 
   spec looser = tank.with_table_tolerance(larger)
   claim if Period.new(tank, opening, deliveries, sales, closing) returns was {
@@ -191,7 +192,7 @@ pub proof fn table_tolerance_raises_no_alarm(
 
 pub spec fn is_only_wider(now: Period, was: Period) -> Bool {
   now.exact_loss() == was.exact_loss()
-    and now.meter_uncertainty() == was.meter_uncertainty()
+    and now.delivered_and_sold_uncertainty() == was.delivered_and_sold_uncertainty()
     and now.opening.uncertainty >= was.opening.uncertainty
     and now.closing.uncertainty >= was.closing.uncertainty
 }
@@ -205,7 +206,7 @@ pub proof fn table_tolerance_widens_period(
   closing: Dip,
 ) {
   require tank.curve.covers(opening.depth) and tank.curve.covers(closing.depth)
-  require tank.tolerances.strapping <= larger
+  require tank.tolerances.table <= larger
 
   spec looser = tank.with_table_tolerance(larger)
   claim if Period.new(tank, opening, deliveries, sales, closing) returns was {

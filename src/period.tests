@@ -67,8 +67,8 @@ test "a round tank that neither lost nor gained raises no alarm, however coarse 
   curve = strapped_cylinder(each(100, 250, 400, 1000, 2000))
   misses =
     List.filled_by(2001, mm => (curve.volume_at(Millimeters(mm)) - cylinder_volume(mm)).abs())
-  strapping = misses.max() else panic("there are 2,001")
-  tank = Tank { ..upright_tank(Tolerances { ..perfect, strapping, dipstick: 2 }), curve }
+  largest_miss = misses.max() else panic("there are 2,001")
+  tank = Tank { ..upright_tank(Tolerances { ..perfect, table: largest_miss, dipstick: 2 }), curve }
   for low in 2..1998 by 37 {
     for high in low..1998 by 37 {
       moved = [movement(cylinder_volume(high) - cylinder_volume(low), 15)]

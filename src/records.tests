@@ -188,13 +188,13 @@ const log_header = "time,depth_mm,liters,temperature_c,by,note"
 
 fn log_cells(n: Int) -> Text { "2027-01-05 06:00,{n},{n},15" }
 
-type FileKind = strapping | dips | movements
+type FileKind = table | dips | movements
 
 // Returns the n of each row that's read from a log, or else the refusal, as "1 2 3" or a message.
 fn read_log(kind: FileKind, text: Str) -> Text {
   thousandths = {
     match kind {
-      :strapping => read_table(text).entries.map(entry => entry.depth.units)
+      :table => read_table(text).entries.map(entry => entry.depth.units)
       :dips => read_dips(text).rows.map(dip => dip.depth.units)
       :movements => read_movements(text).map(movement => movement.volume.units)
     }

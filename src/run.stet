@@ -31,7 +31,7 @@ pub spec fn Run.uncertainty(self, periods: [Period]) -> Int {
   require @last < periods.size
 
   periods[@first].opening.uncertainty.units
-    + periods[@first..@last + 1].sum(period => period.meter_uncertainty())
+    + periods[@first..@last + 1].sum(period => period.delivered_and_sold_uncertainty())
     + periods[@last].closing.uncertainty.units
 }
 

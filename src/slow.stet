@@ -21,7 +21,7 @@ pub spec fn Drift.excess(self, periods: [Period], run: Run) -> Int {
 pub spec fn is_ok(period: Period) -> Bool {
   period.exact_loss().abs()
     <= period.opening.uncertainty.units
-      + period.meter_uncertainty()
+      + period.delivered_and_sold_uncertainty()
       + period.closing.uncertainty.units
 }
 
@@ -74,7 +74,8 @@ fn find(periods: [Period], drift: Drift) -> List<Run> {
 
 spec fn Drift.unexplained(self, periods: [Period]) -> Int {
   loss = periods.sum(period => period.exact_loss())
-  (if self == :leak { loss } else { -loss }) - periods.sum(period => period.meter_uncertainty())
+  (if self == :leak { loss } else { -loss })
+    - periods.sum(period => period.delivered_and_sold_uncertainty())
 }
 
 spec fn is_score_of(score: Score, periods: [Period], drift: Drift, index: Int) -> Bool {

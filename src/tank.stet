@@ -14,7 +14,7 @@ pub data Dip { time: Moment, depth: Depth, temperature: Temperature }
 pub data Movement { time: Moment, volume: Volume, temperature: Temperature }
 
 pub data Tolerances {
-  strapping: TableTolerance,  // This is for the curve, between the entries as well as at them.
+  table: TableTolerance,  // This is for the curve, between the entries as well as at them.
   dipstick: DipstickTolerance,
   thermometer: ThermometerTolerance,
   delivery_meter: MeterTolerance,
@@ -45,9 +45,9 @@ pub fn Tank.stock(self, dip: Dip) -> Estimate {
   proof curve.deeper_is_never_less(@curve, shallowest, dip.depth)
   proof curve.deeper_is_never_less(@curve, dip.depth, deepest)
   @estimate(
-    max(@curve.volume_at(shallowest) - @tolerances.strapping, 0),
+    max(@curve.volume_at(shallowest) - @tolerances.table, 0),
     @curve.volume_at(dip.depth),
-    @curve.volume_at(deepest) + @tolerances.strapping,
+    @curve.volume_at(deepest) + @tolerances.table,
     dip.temperature,
   )
 }
@@ -55,7 +55,7 @@ pub fn Tank.stock(self, dip: Dip) -> Estimate {
 pub fn Tank.metered(self, movement: Movement, meter: MeterTolerance) -> Estimate {
   claim never panics
   claim result.amount == @correction.apply(movement.volume, movement.temperature)
-  claim result.uncertainty == @meter_uncertainty(movement, meter)
+  claim result.uncertainty == @movement_uncertainty(movement, meter)
 
   volume = movement.volume
   error = Liters.units((volume.units * meter.units).ceil_div(100_000))
@@ -89,7 +89,7 @@ pub data TrueMovement { volume: PossibleVolume, temperature: PossibleTemperature
 pub spec fn Tank.could_dip(self, dip: Dip, truth: TrueDip) -> Bool {
   @curve.covers(dip.depth)
     and (truth.depth.units - dip.depth.units).abs() <= @tolerances.dipstick.units
-    and (truth.volume.units - @volume_near(truth.depth.units)).abs() <= @tolerances.strapping.units
+    and (truth.volume.units - @volume_near(truth.depth.units)).abs() <= @tolerances.table.units
     and (truth.temperature.units - dip.temperature.units).abs() <= @tolerances.thermometer.units
 }
 
@@ -117,9 +117,9 @@ pub proof fn Tank.stock_allows_the_truth(self, dip: Dip, truth: TrueDip) {
   curve.deeper_is_never_less(@curve, level, deepest)
   estimate_allows_the_truth(
     self,
-    max(@curve.volume_at(shallowest) - @tolerances.strapping, 0),
+    max(@curve.volume_at(shallowest) - @tolerances.table, 0),
     @curve.volume_at(dip.depth),
-    @curve.volume_at(deepest) + @tolerances.strapping,
+    @curve.volume_at(deepest) + @tolerances.table,
     dip.temperature,
     TrueMovement { volume: truth.volume, temperature: truth.temperature },
   )
@@ -187,12 +187,12 @@ pub proof fn dip_at_an_entry_gives_its_volume(tank: Tank, dip: Dip, index: Int) 
   claim tank.stock(dip).amount == tank.curve.entries[index].volume.units * picoliters_per_milliliter
 }
 
-pub spec fn Tank.with_table_tolerance(self, strapping: TableTolerance) -> Tank {
-  Tank { ..self, tolerances: Tolerances { ..@tolerances, strapping } }
+pub spec fn Tank.with_table_tolerance(self, table: TableTolerance) -> Tank {
+  Tank { ..self, tolerances: Tolerances { ..@tolerances, table } }
 }
 
 pub proof fn Tank.table_tolerance_only_widens(self, larger: TableTolerance, dip: Dip) {
-  require @curve.covers(dip.depth) and @tolerances.strapping <= larger
+  require @curve.covers(dip.depth) and @tolerances.table <= larger
 
   spec looser = @with_table_tolerance(larger)
   claim looser.stock(dip).amount == @stock(dip).amount
@@ -206,12 +206,12 @@ pub proof fn Tank.table_tolerance_only_widens(self, larger: TableTolerance, dip:
     @correction,
     max(least - larger, 0),
     warmest,
-    max(least - @tolerances.strapping, 0),
+    max(least - @tolerances.table, 0),
     warmest,
   )
   correction.more_or_colder_is_never_less(
     @correction,
-    most + @tolerances.strapping,
+    most + @tolerances.table,
     coldest,
     most + larger,
     coldest,

@@ -43,8 +43,8 @@ pub spec fn combined_uncertainty(
   closing: Dip,
 ) -> Int {
   tank.dip_uncertainty(opening)
-    + metered_uncertainty(tank, deliveries, tank.tolerances.delivery_meter)
-    + metered_uncertainty(tank, sales, tank.tolerances.sales_meter)
+    + total_uncertainty(tank, deliveries, tank.tolerances.delivery_meter)
+    + total_uncertainty(tank, sales, tank.tolerances.sales_meter)
     + tank.dip_uncertainty(closing)
 }
 

@@ -26,17 +26,14 @@ spec fn Tank.volume_near(self, depth: Int) -> Int {
 
 pub spec fn Tank.dip_uncertainty(self, dip: Dip) -> Int {
   @furthest_error(
-    max(
-      @volume_near(dip.depth.units - @tolerances.dipstick.units) - @tolerances.strapping.units,
-      0,
-    ),
+    max(@volume_near(dip.depth.units - @tolerances.dipstick.units) - @tolerances.table.units, 0),
     @volume_near(dip.depth.units),
-    @volume_near(dip.depth.units + @tolerances.dipstick.units) + @tolerances.strapping.units,
+    @volume_near(dip.depth.units + @tolerances.dipstick.units) + @tolerances.table.units,
     dip.temperature.units,
   )
 }
 
-pub spec fn Tank.meter_uncertainty(self, movement: Movement, meter: MeterTolerance) -> Int {
+pub spec fn Tank.movement_uncertainty(self, movement: Movement, meter: MeterTolerance) -> Int {
   volume = movement.volume.units
   error = (volume * meter.units + 99_999) / 100_000
   @furthest_error(volume - error, volume, volume + error, movement.temperature.units)
@@ -57,14 +54,14 @@ pub proof fn Tank.stock_can_be_that_far_off(self, dip: Dip) {
   shallowest = max(dip.depth - @tolerances.dipstick, @curve.shallowest())
   low = TrueDip {
     depth: shallowest,
-    volume: max(@curve.volume_at(shallowest) - @tolerances.strapping, 0),
+    volume: max(@curve.volume_at(shallowest) - @tolerances.table, 0),
     temperature: dip.temperature + @tolerances.thermometer,
   }
 
   deepest = min(dip.depth + @tolerances.dipstick, @curve.deepest())
   high = TrueDip {
     depth: deepest,
-    volume: @curve.volume_at(deepest) + @tolerances.strapping,
+    volume: @curve.volume_at(deepest) + @tolerances.table,
     temperature: dip.temperature - @tolerances.thermometer,
   }
 

@@ -11,14 +11,14 @@ test "no tolerance is assumed, and an expansion in percent is refused" with scen
 }
 
 // Each has a value at the end of its range, one just past it, and one with a place too many.
-table Limit      | option: Str         | furthest: Str | too_far: Str  | too_fine: Str {
-  expansion      | "--expansion"       | "0.004"       | "0.0040001"   | "0.00084001"
-  reference      | "--reference"       | "50"          | "50.01"       | "15.001"
-  dipstick       | "--dipstick"        | "100000"      | "100000.001"  | "1.0001"
-  thermometer    | "--thermometer"     | "20"          | "20.01"       | "0.101"
-  delivery_meter | "--delivery-meter"  | "100"         | "100.001"     | "0.5001"
-  sales_meter    | "--sales-meter"     | "100"         | "100.001"     | "0.2001"
-  strapping      | "--table-tolerance" | "1000000"     | "1000000.001" | "30.0001"
+table Limit       | option: Str         | furthest: Str | too_far: Str  | too_fine: Str {
+  expansion       | "--expansion"       | "0.004"       | "0.0040001"   | "0.00084001"
+  reference       | "--reference"       | "50"          | "50.01"       | "15.001"
+  dipstick        | "--dipstick"        | "100000"      | "100000.001"  | "1.0001"
+  thermometer     | "--thermometer"     | "20"          | "20.01"       | "0.101"
+  delivery_meter  | "--delivery-meter"  | "100"         | "100.001"     | "0.5001"
+  sales_meter     | "--sales-meter"     | "100"         | "100.001"     | "0.2001"
+  table_tolerance | "--table-tolerance" | "1000000"     | "1000000.001" | "30.0001"
 }
 
 fn run_with(changed: Limit, value: Str) -> CommandResult {

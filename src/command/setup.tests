@@ -71,7 +71,7 @@ pub fn Setup.of_depot(depot: Depot) -> Setup {
     options: "--expansion {correction.expansion} --reference {correction.reference}"
       + " --dipstick {limits.dipstick} --thermometer {limits.thermometer}"
       + " --delivery-meter {limits.delivery_meter} --sales-meter {limits.sales_meter}"
-      + " --table-tolerance {limits.strapping}",
+      + " --table-tolerance {limits.table}",
   }
 }
 
