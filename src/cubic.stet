@@ -1,4 +1,5 @@
 // One piece of the curve: a cubic Bézier that climbs from (0, 0) to (width, rise).
+import ./rounding { divide_to_nearest }
 
 pub type Width = Int where 1 <= it <= 100_000_000       // in micrometers
 pub type Rise = Int where 0 <= it <= 1_000_000_000_000  // in milliliters
@@ -20,7 +21,7 @@ pub fn Cubic.height_at(self, x: Int) -> Rise {
   claim if x == @width { result == @rise }
 
   cube = i128(@width) * @width * @width
-  Int((@scaled_height_at(x) + cube / 2) / cube)
+  Int(divide_to_nearest(@scaled_height_at(x), cube))
 }
 
 fn Cubic.scaled_height_at(self, x: Int) -> i128 {

@@ -1,6 +1,7 @@
 // The smooth curve through a strapping table, by Steffen's monotone cubic interpolation
 // (M. Steffen, Astronomy and Astrophysics 239, 443, 1990).
 import ./cubic { Cubic, Rise, Width }
+import ./rounding { divide_to_nearest }
 import ./units { Depth, Liters, Volume }
 
 pub data Entry { depth: Depth, volume: Volume }
@@ -126,7 +127,7 @@ fn handle(slope: Slope, width: Width, rise: Rise) -> Rise {
   claim never panics
   claim result <= rise
 
-  Int((slope * width + 3 * slope_run / 2) / (3 * slope_run))
+  Int(divide_to_nearest(slope * width, 3 * slope_run))
 }
 
 fn Curve.piece_slope(self, piece: Int) -> Slope {

@@ -2,6 +2,7 @@
 part true_loss
 
 import ./correction { picoliters_per_liter }
+import ./rounding { divide_to_nearest, divide_up }
 import ./tank {
   Dip, Estimate, Movement, Tank, TrueDip, TrueMovement, deeper_dip_is_never_less_fuel,
   dip_at_an_entry_gives_its_volume, is_within,
@@ -30,7 +31,8 @@ pub spec fn Figure.is_rounded_from(self, amount: Int, uncertainty: Int) -> Bool 
   2 * rounding <= picoliters_per_tenth and 0 <= spare < picoliters_per_tenth
 }
 
-// The uncertainty grows to cover the rounding, so that rounding can't raise an alarm.
+// The uncertainty grows to cover the rounding of the liters, and is itself rounded up, so that
+// rounding can't raise an alarm.
 fn rounded(estimate: Estimate) -> Figure {
   claim result.is_rounded_from(estimate.amount, estimate.uncertainty)
   claim is_within(
@@ -43,11 +45,11 @@ fn rounded(estimate: Estimate) -> Figure {
       and result.allows(estimate.amount + estimate.uncertainty)
   }
 
-  tenths = (estimate.amount + picoliters_per_tenth / 2).floor_div(picoliters_per_tenth)
+  tenths = divide_to_nearest(estimate.amount, picoliters_per_tenth)
   uncertainty = estimate.uncertainty + (tenths * picoliters_per_tenth - estimate.amount).abs()
   Figure {
     liters: RoundedLiters.units(Int(tenths)),
-    uncertainty: RoundedLiters.units(Int(-(-uncertainty).floor_div(picoliters_per_tenth))),
+    uncertainty: RoundedLiters.units(Int(divide_up(uncertainty, picoliters_per_tenth))),
   }
 }
 

@@ -2,6 +2,7 @@
 part mean_rules, true_mean
 
 import ./reconcile { can_reconcile, is_in_order, is_inside_table }
+import ./rounding { divide_to_nearest }
 import ./tank { Dip, Tank, TrueDip }
 import ./units { Degrees, Millimeters }
 
@@ -108,14 +109,7 @@ fn mean(repeats: [Dip]) -> Dip {
   temperatures = repeats.sum(dip => dip.temperature.units)
   Dip {
     time: repeats[0].time,
-    depth: Millimeters.units(divide_rounding(depths, repeats.size)),
-    temperature: Degrees.units(divide_rounding(temperatures, repeats.size)),
+    depth: Millimeters.units(Int(divide_to_nearest(depths, repeats.size))),
+    temperature: Degrees.units(Int(divide_to_nearest(temperatures, repeats.size))),
   }
-}
-
-// Halves go up, which below zero is toward zero.
-fn divide_rounding(total: Int, count: Int) -> Int {
-  require count > 0
-
-  (2 * total + count).floor_div(2 * count)
 }

@@ -1,5 +1,6 @@
 // Balances the fuel over a run, which is one or more consecutive periods.
 import ./period { Figure, Period }
+import ./rounding { divide_to_nearest }
 
 // These index the report's periods, and both are in the run.
 pub data Run { first: Int, last: Int } where 0 <= first <= last
@@ -96,7 +97,6 @@ pub fn loss_per_day(total: Period) -> DailyRate {
   spec micros = (total.to - total.from).micros()
   claim -micros < 2 * (result.tenths * micros - total.loss().units * 86_400_000_000) <= micros
 
-  elapsed = i128((total.to - total.from).micros())
   scaled = i128(total.loss().units) * 24h.micros()
-  DailyRate { tenths: (2 * scaled + elapsed).floor_div(2 * elapsed) }
+  DailyRate { tenths: divide_to_nearest(scaled, (total.to - total.from).micros()) }
 }
