@@ -1,11 +1,10 @@
 // Balances the fuel between two dips, and gives the verdict.
-part true_loss
+part dip_rules, true_loss
 
 import ./correction { picoliters_per_liter }
 import ./rounding { divide_to_nearest, divide_up }
 import ./tank {
-  Dip, Estimate, Movement, Tank, TrueDip, TrueMovement, deeper_dip_is_never_less_fuel,
-  dip_at_an_entry_gives_its_volume, is_within,
+  Dip, Estimate, Movement, Tank, TrueDip, TrueMovement, is_within, picoliters_per_milliliter,
 }
 import ./units { MeterTolerance, TableTolerance }
 
@@ -138,28 +137,6 @@ pub fn Period.verdict(self) -> Verdict {
 
   if @loss() > @uncertainty() { return :leak }
   if -@loss() > @uncertainty() { :gain } else { :ok }
-}
-
-// Rounding for the report can't make a deeper dip show less fuel either.
-pub proof fn deeper_dip_never_shows_less(tank: Tank, shallow: Dip, deep: Dip) {
-  require tank.curve.covers(shallow.depth) and tank.curve.covers(deep.depth)
-  require shallow.depth <= deep.depth and shallow.temperature == deep.temperature
-
-  claim rounded(tank.stock(shallow)).liters <= rounded(tank.stock(deep)).liters
-
-  deeper_dip_is_never_less_fuel(tank, shallow, deep)
-}
-
-// This ties the printed liters to the table's own, without the constants that the code shares with
-// the other claims. A volume's units are milliliters, so 50 is half of the last printed digit.
-pub proof fn dip_at_an_entry_shows_its_volume(tank: Tank, dip: Dip, index: Int) {
-  require 0 <= index < tank.curve.entries.size and dip.depth == tank.curve.entries[index].depth
-  require dip.temperature == tank.correction.reference
-
-  spec shown = rounded(tank.stock(dip)).liters
-  claim -50 < shown.units * 100 - tank.curve.entries[index].volume.units <= 50
-
-  dip_at_an_entry_gives_its_volume(tank, dip, index)
 }
 
 // A larger table tolerance leaves every figure's liters alone, and can only quiet an alarm.

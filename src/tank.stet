@@ -1,5 +1,5 @@
 // Turns one reading into an amount of fuel, with the uncertainty that its instruments leave.
-part worst_case
+part true_reading, worst_case
 
 import ./correction { Correction, Picoliters, PossibleTemperature, PossibleVolume }
 import ./curve { Curve }
@@ -25,12 +25,6 @@ pub data Tank { curve: Curve, correction: Correction, tolerances: Tolerances }
 
 // An amount of fuel at the reference temperature, give or take its uncertainty.
 pub data Estimate { amount: Picoliters, uncertainty: Picoliters }
-
-pub spec fn Estimate.allows(self, truth: Int) -> Bool { is_within(truth, @amount, @uncertainty) }
-
-pub spec fn is_within(value: Int, center: Int, margin: Int) -> Bool {
-  center - margin <= value <= center + margin
-}
 
 pub fn Tank.stock(self, dip: Dip) -> Estimate {
   proved require @curve.covers(dip.depth)
@@ -79,112 +73,6 @@ fn Tank.estimate(
   low = @correction.apply(least, temperature + @tolerances.thermometer)
   high = @correction.apply(most, temperature - @tolerances.thermometer)
   Estimate { amount, uncertainty: max(amount - low, high - amount) }
-}
-
-// What perfect instruments and a perfect table would have given. Only claims use these.
-pub data TrueDip { depth: Millimeters, volume: PossibleVolume, temperature: PossibleTemperature }
-pub data TrueMovement { volume: PossibleVolume, temperature: PossibleTemperature }
-
-// The true level may be past an end of the table, if the table's tolerance covers the difference.
-pub spec fn Tank.could_dip(self, dip: Dip, truth: TrueDip) -> Bool {
-  @curve.covers(dip.depth)
-    and (truth.depth.units - dip.depth.units).abs() <= @tolerances.dipstick.units
-    and (truth.volume.units - @volume_near(truth.depth.units)).abs() <= @tolerances.table.units
-    and (truth.temperature.units - dip.temperature.units).abs() <= @tolerances.thermometer.units
-}
-
-pub spec fn Tank.could_meter(
-  self,
-  movement: Movement,
-  meter: MeterTolerance,
-  truth: TrueMovement,
-) -> Bool {
-  (truth.volume.units - movement.volume.units).abs() * 100_000
-      <= movement.volume.units * meter.units
-    and (truth.temperature.units - movement.temperature.units).abs()
-      <= @tolerances.thermometer.units
-}
-
-pub proof fn Tank.stock_allows_the_truth(self, dip: Dip, truth: TrueDip) {
-  require @could_dip(dip, truth)
-
-  claim @stock(dip).allows(@correction.apply(truth.volume, truth.temperature))
-
-  shallowest = max(dip.depth - @tolerances.dipstick, @curve.shallowest())
-  deepest = min(dip.depth + @tolerances.dipstick, @curve.deepest())
-  level = min(max(truth.depth, @curve.shallowest()), @curve.deepest())
-  curve.deeper_is_never_less(@curve, shallowest, level)
-  curve.deeper_is_never_less(@curve, level, deepest)
-  estimate_allows_the_truth(
-    self,
-    max(@curve.volume_at(shallowest) - @tolerances.table, 0),
-    @curve.volume_at(dip.depth),
-    @curve.volume_at(deepest) + @tolerances.table,
-    dip.temperature,
-    TrueMovement { volume: truth.volume, temperature: truth.temperature },
-  )
-}
-
-pub proof fn Tank.metered_allows_the_truth(
-  self,
-  movement: Movement,
-  meter: MeterTolerance,
-  truth: TrueMovement,
-) {
-  require @could_meter(movement, meter, truth)
-
-  claim @metered(movement, meter).allows(@correction.apply(truth.volume, truth.temperature))
-
-  volume = movement.volume
-  error = Liters.units((volume.units * meter.units).ceil_div(100_000))
-  estimate_allows_the_truth(
-    self,
-    volume - error,
-    volume,
-    volume + error,
-    movement.temperature,
-    truth,
-  )
-}
-
-proof fn estimate_allows_the_truth(
-  tank: Tank,
-  least: PossibleVolume,
-  reading: PossibleVolume,
-  most: PossibleVolume,
-  temperature: Temperature,
-  truth: TrueMovement,
-) {
-  require least <= truth.volume <= most
-  require (truth.temperature.units - temperature.units).abs() <= tank.tolerances.thermometer.units
-
-  claim tank.estimate(least, reading, most, temperature)
-    .allows(tank.correction.apply(truth.volume, truth.temperature))
-
-  warmest = temperature + tank.tolerances.thermometer
-  coldest = temperature - tank.tolerances.thermometer
-  correction.more_or_colder_is_never_less(
-    tank.correction, least, warmest, truth.volume, truth.temperature,
-  )
-  correction.more_or_colder_is_never_less(
-    tank.correction, truth.volume, truth.temperature, most, coldest,
-  )
-}
-
-pub proof fn deeper_dip_is_never_less_fuel(tank: Tank, shallow: Dip, deep: Dip) {
-  require tank.curve.covers(shallow.depth) and tank.curve.covers(deep.depth)
-  require shallow.depth <= deep.depth and shallow.temperature == deep.temperature
-
-  claim tank.stock(shallow).amount <= tank.stock(deep).amount
-
-  curve.deeper_is_never_less(tank.curve, shallow.depth, deep.depth)
-}
-
-pub proof fn dip_at_an_entry_gives_its_volume(tank: Tank, dip: Dip, index: Int) {
-  require 0 <= index < tank.curve.entries.size and dip.depth == tank.curve.entries[index].depth
-  require dip.temperature == tank.correction.reference
-
-  claim tank.stock(dip).amount == tank.curve.entries[index].volume.units * picoliters_per_milliliter
 }
 
 pub spec fn Tank.with_table_tolerance(self, table: TableTolerance) -> Tank {

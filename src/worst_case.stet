@@ -68,7 +68,7 @@ pub proof fn Tank.stock_can_be_that_far_off(self, dip: Dip) {
   prove @could_dip(dip, low) and @could_dip(dip, high)
 }
 
-const picoliters_per_milliliter = 1_000_000_000
+pub const picoliters_per_milliliter = 1_000_000_000
 
 // The same goes for a meter, but for its error being rounded up to a milliliter, which the coldest
 // correction makes nearly two.
