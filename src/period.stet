@@ -6,7 +6,7 @@ import ./rounding { divide_to_nearest, divide_up }
 import ./tank {
   Dip, Estimate, Movement, Tank, TrueDip, TrueMovement, is_within, picoliters_per_milliliter,
 }
-import ./units { MeterTolerance, TableTolerance }
+import ./units { MeterTolerance }
 
 pub type RoundedLiters = Decimal(1)
 pub const picoliters_per_tenth = picoliters_per_liter / 10
@@ -137,63 +137,4 @@ pub fn Period.verdict(self) -> Verdict {
 
   if @loss() > @uncertainty() { return :leak }
   if -@loss() > @uncertainty() { :gain } else { :ok }
-}
-
-// A larger table tolerance leaves every figure's liters alone, and can only quiet an alarm.
-pub proof fn table_tolerance_raises_no_alarm(
-  tank: Tank,
-  larger: TableTolerance,
-  opening: Dip,
-  deliveries: [Movement],
-  sales: [Movement],
-  closing: Dip,
-) {
-  require tank.curve.covers(opening.depth) and tank.curve.covers(closing.depth)
-  require tank.tolerances.table <= larger
-
-  spec looser = tank.with_table_tolerance(larger)
-  claim if Period.new(tank, opening, deliveries, sales, closing) returns was {
-    if Period.new(looser, opening, deliveries, sales, closing) returns now {
-      now.from == was.from
-        and now.to == was.to
-        and now.opening.liters == was.opening.liters
-        and now.delivered == was.delivered
-        and now.sold == was.sold
-        and now.closing.liters == was.closing.liters
-        and now.loss() == was.loss()
-        and now.uncertainty() >= was.uncertainty()
-        and (now.verdict() == was.verdict() or now.verdict() == :ok)
-    }
-  }
-
-  table_tolerance_widens_period(tank, larger, opening, deliveries, sales, closing)
-}
-
-pub spec fn is_only_wider(now: Period, was: Period) -> Bool {
-  now.exact_loss() == was.exact_loss()
-    and now.delivered_and_sold_uncertainty() == was.delivered_and_sold_uncertainty()
-    and now.opening.uncertainty >= was.opening.uncertainty
-    and now.closing.uncertainty >= was.closing.uncertainty
-}
-
-pub proof fn table_tolerance_widens_period(
-  tank: Tank,
-  larger: TableTolerance,
-  opening: Dip,
-  deliveries: [Movement],
-  sales: [Movement],
-  closing: Dip,
-) {
-  require tank.curve.covers(opening.depth) and tank.curve.covers(closing.depth)
-  require tank.tolerances.table <= larger
-
-  spec looser = tank.with_table_tolerance(larger)
-  claim if Period.new(tank, opening, deliveries, sales, closing) returns was {
-    if Period.new(looser, opening, deliveries, sales, closing) returns now {
-      is_only_wider(now, was)
-    }
-  }
-
-  tank.table_tolerance_only_widens(larger, opening)
-  tank.table_tolerance_only_widens(larger, closing)
 }

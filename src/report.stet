@@ -1,9 +1,10 @@
 // Works out all that a report says, and whether it flags a leak. layout.stet turns it into text.
 part looser_table, true_run
 
+import ./correction
 import ./period {
-  Period, Truth, could_meter_all, figures_allow_the_truth, is_only_wider, picoliters_per_tenth,
-  table_tolerance_widens_period, true_loss, true_stock,
+  Period, Truth, could_meter_all, figures_allow_the_truth, picoliters_per_tenth, true_loss,
+  true_stock,
 }
 import ./reconcile { between, can_reconcile, counted, times_counted }
 import ./run { Run, are_consecutive }

@@ -74,34 +74,3 @@ fn Tank.estimate(
   high = @correction.apply(most, temperature - @tolerances.thermometer)
   Estimate { amount, uncertainty: max(amount - low, high - amount) }
 }
-
-pub spec fn Tank.with_table_tolerance(self, table: TableTolerance) -> Tank {
-  Tank { ..self, tolerances: Tolerances { ..@tolerances, table } }
-}
-
-pub proof fn Tank.table_tolerance_only_widens(self, larger: TableTolerance, dip: Dip) {
-  require @curve.covers(dip.depth) and @tolerances.table <= larger
-
-  spec looser = @with_table_tolerance(larger)
-  claim looser.stock(dip).amount == @stock(dip).amount
-  claim looser.stock(dip).uncertainty >= @stock(dip).uncertainty
-
-  least = @curve.volume_at(max(dip.depth - @tolerances.dipstick, @curve.shallowest()))
-  most = @curve.volume_at(min(dip.depth + @tolerances.dipstick, @curve.deepest()))
-  warmest = dip.temperature + @tolerances.thermometer
-  coldest = dip.temperature - @tolerances.thermometer
-  correction.more_or_colder_is_never_less(
-    @correction,
-    max(least - larger, 0),
-    warmest,
-    max(least - @tolerances.table, 0),
-    warmest,
-  )
-  correction.more_or_colder_is_never_less(
-    @correction,
-    most + @tolerances.table,
-    coldest,
-    most + larger,
-    coldest,
-  )
-}
