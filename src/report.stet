@@ -3,8 +3,7 @@ part looser_table, true_run
 
 import ./correction
 import ./period {
-  Period, Truth, could_meter_all, figures_allow_the_truth, picoliters_per_tenth, true_loss,
-  true_stock,
+  Period, Truth, could_read_period, picoliters_per_tenth, true_loss, true_stock, verdict_is_sound,
 }
 import ./reconcile { between, can_reconcile, counted, times_counted }
 import ./run { Run, are_consecutive }

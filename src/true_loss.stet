@@ -27,6 +27,21 @@ pub spec fn could_meter_all(
     and every i in 0..readings.size { tank.could_meter(readings[i], meter, truths[i]) }
 }
 
+// The curve and every one of a period's readings are within their tolerances of the truth.
+pub spec fn could_read_period(
+  tank: Tank,
+  opening: Dip,
+  deliveries: [Movement],
+  sales: [Movement],
+  closing: Dip,
+  truth: Truth,
+) -> Bool {
+  tank.could_dip(opening, truth.opening)
+    and tank.could_dip(closing, truth.closing)
+    and could_meter_all(tank, deliveries, tank.tolerances.delivery_meter, truth.deliveries)
+    and could_meter_all(tank, sales, tank.tolerances.sales_meter, truth.sales)
+}
+
 pub spec fn true_loss(tank: Tank, truth: Truth) -> Int {
   true_stock(tank, truth.opening)
     + true_total(tank, truth.deliveries)
@@ -66,9 +81,13 @@ pub proof fn uncertainty_is_as_documented(
   }
 }
 
-// If the curve and every reading are within their tolerances, a tank that lost nothing is never
-// flagged, whatever the temperatures. One that lost more than twice the uncertainty always is. The
-// same goes for a gain.
+pub spec fn Period.allows(self, tank: Tank, truth: Truth) -> Bool {
+  @opening.allows(true_stock(tank, truth.opening))
+    and @delivered.allows(true_total(tank, truth.deliveries))
+    and @sold.allows(true_total(tank, truth.sales))
+    and @closing.allows(true_stock(tank, truth.closing))
+}
+
 pub proof fn verdict_is_sound(
   tank: Tank,
   opening: Dip,
@@ -77,10 +96,15 @@ pub proof fn verdict_is_sound(
   closing: Dip,
   truth: Truth,
 ) {
-  require tank.could_dip(opening, truth.opening) and tank.could_dip(closing, truth.closing)
-  require could_meter_all(tank, deliveries, tank.tolerances.delivery_meter, truth.deliveries)
-  require could_meter_all(tank, sales, tank.tolerances.sales_meter, truth.sales)
+  require could_read_period(tank, opening, deliveries, sales, closing, truth)
 
+  // Each of the four figures is within its uncertainty of the truth.
+  claim if Period.new(tank, opening, deliveries, sales, closing) returns period {
+    period.allows(tank, truth)
+  }
+
+  // A tank that lost nothing is never flagged, whatever the temperatures. One that lost more than
+  // twice the uncertainty always is. The same goes for a gain.
   spec lost = true_loss(tank, truth)
   claim if Period.new(tank, opening, deliveries, sales, closing) returns period {
     uncertainty = period.uncertainty().units * picoliters_per_tenth
@@ -91,61 +115,13 @@ pub proof fn verdict_is_sound(
       and (if -lost > 2 * uncertainty { period.verdict() == :gain })
   }
 
-  tank.stock_allows_the_truth(opening, truth.opening)
-  tank.stock_allows_the_truth(closing, truth.closing)
-  total_allows_the_truth(tank, deliveries, tank.tolerances.delivery_meter, truth.deliveries)
-  total_allows_the_truth(tank, sales, tank.tolerances.sales_meter, truth.sales)
-}
-
-// How much can go missing unflagged depends only on the tolerances, and not on the uncertainty
-// that the program works out.
-pub proof fn no_large_leak_is_missed(
-  tank: Tank,
-  opening: Dip,
-  deliveries: [Movement],
-  sales: [Movement],
-  closing: Dip,
-  truth: Truth,
-) {
-  require tank.could_dip(opening, truth.opening) and tank.could_dip(closing, truth.closing)
-  require could_meter_all(tank, deliveries, tank.tolerances.delivery_meter, truth.deliveries)
-  require could_meter_all(tank, sales, tank.tolerances.sales_meter, truth.sales)
-
-  spec lost = true_loss(tank, truth)
+  // How much can go missing unflagged depends only on the tolerances, and not on the uncertainty
+  // that the program works out.
   spec limit =
     2 * combined_uncertainty(tank, opening, deliveries, sales, closing) + 8 * picoliters_per_tenth
   claim if Period.new(tank, opening, deliveries, sales, closing) returns period {
     (if lost > limit { period.verdict() == :leak })
       and (if -lost > limit { period.verdict() == :gain })
-  }
-
-  tank.stock_allows_the_truth(opening, truth.opening)
-  tank.stock_allows_the_truth(closing, truth.closing)
-  total_allows_the_truth(tank, deliveries, tank.tolerances.delivery_meter, truth.deliveries)
-  total_allows_the_truth(tank, sales, tank.tolerances.sales_meter, truth.sales)
-}
-
-pub spec fn Period.allows(self, tank: Tank, truth: Truth) -> Bool {
-  @opening.allows(true_stock(tank, truth.opening))
-    and @delivered.allows(true_total(tank, truth.deliveries))
-    and @sold.allows(true_total(tank, truth.sales))
-    and @closing.allows(true_stock(tank, truth.closing))
-}
-
-pub proof fn figures_allow_the_truth(
-  tank: Tank,
-  opening: Dip,
-  deliveries: [Movement],
-  sales: [Movement],
-  closing: Dip,
-  truth: Truth,
-) {
-  require tank.could_dip(opening, truth.opening) and tank.could_dip(closing, truth.closing)
-  require could_meter_all(tank, deliveries, tank.tolerances.delivery_meter, truth.deliveries)
-  require could_meter_all(tank, sales, tank.tolerances.sales_meter, truth.sales)
-
-  claim if Period.new(tank, opening, deliveries, sales, closing) returns period {
-    period.allows(tank, truth)
   }
 
   tank.stock_allows_the_truth(opening, truth.opening)

@@ -14,10 +14,7 @@ pub spec fn could_read(
     and every i, truth in truths {
       delivered = between(dips[i], dips[i + 1], deliveries)
       sold = between(dips[i], dips[i + 1], sales)
-      tank.could_dip(dips[i], truth.opening)
-        and tank.could_dip(dips[i + 1], truth.closing)
-        and could_meter_all(tank, delivered, tank.tolerances.delivery_meter, truth.deliveries)
-        and could_meter_all(tank, sold, tank.tolerances.sales_meter, truth.sales)
+      could_read_period(tank, dips[i], delivered, sold, dips[i + 1], truth)
     }
 }
 
@@ -54,7 +51,7 @@ pub proof fn slow_verdict_is_sound(
     prove every i, truth in truths { report.periods[i].allows(tank, truth) } by {
       delivered = between(dips[i], dips[i + 1], deliveries)
       sold = between(dips[i], dips[i + 1], sales)
-      figures_allow_the_truth(tank, dips[i], delivered, sold, dips[i + 1], truth)
+      verdict_is_sound(tank, dips[i], delivered, sold, dips[i + 1], truth)
     }
 
     run_allows_the_truth(tank, report.periods, truths, run)
