@@ -86,6 +86,18 @@ pub fn draw_depot(scale: Scale, seed: u64, most_dips: Int = 6) -> Depot {
   Depot { tank, dips, deliveries, sales }
 }
 
+// Adds a delivery to a period, or a sale if the milliliters are negative.
+pub fn with_extra(take depot: Depot, milliliters: Int, index: Int = 0) -> Depot {
+  extra = Movement {
+    time: depot.dips[index + 1].time,
+    volume: Liters.units(milliliters.abs()),
+    temperature: depot.tank.correction.reference,
+  }
+
+  if milliliters > 0 { depot.deliveries.push(extra) } else { depot.sales.push(extra) }
+  depot
+}
+
 // Draws a number that's within the tolerance, and now and then one that's just past it.
 fn draw_error(edit rng: random.Rng, tolerance: Int, may_slip: Bool) -> Int {
   sign = [-1, 1][rng.below(2)]

@@ -2,7 +2,7 @@
 import random
 import server/scenarios { CommandResult }
 import /src/depots { Depot, Scale }
-import /src/model
+import /src/models/means { expected_means }
 import ./setup { Setup, dips_csv, example_table, movements_csv, refused, table_csv }
 
 fn run_dips(rows: Str) -> CommandResult { Setup { dips: dips_csv(rows) }.run() }
@@ -200,7 +200,7 @@ test "repeated dips give their means' report, whatever their order" (scale: Scal
   var shuffled = copy rows
   rng.shuffle(edit shuffled)
   shuffled.sort_by(row => row.time)
-  by_hand = Setup.of_depot(Depot { ..depot, dips: model.expected_means(rows) }).run(options)
+  by_hand = Setup.of_depot(Depot { ..depot, dips: expected_means(rows) }).run(options)
   expect by_hand.stderr == ""
   expect Setup.of_depot(Depot { ..depot, dips: rows }).run(options) == by_hand
   expect Setup.of_depot(Depot { ..depot, dips: shuffled }).run(options) == by_hand

@@ -1,13 +1,14 @@
 // Compares all that the command prints with what the slow models expect, on drawn depots.
 import server/scenarios { CommandResult }
 import /src/depots { Depot, Scale }
-import /src/model { Row, RunRow }
+import /src/models/periods { Row, expected_rows, left_out }
+import /src/models/runs { RunRow, draw_drifting_depot, every_run, expected_runs, run_row }
 import ./setup { Setup, stamp }
 
 test "from files to report, the command agrees with the model" (scale: Scale, seed: u64)
     with scenarios {
   depot = depots.draw_depot(scale, seed)
-  rows = model.expected_rows(depot)
+  rows = expected_rows(depot)
   result = Setup.of_depot(depot).run()
   expect result.stderr == ""
   expect lines_below_headings(result) == period_lines(rows) + summary_lines(depot, rows, [], [])
@@ -16,17 +17,17 @@ test "from files to report, the command agrees with the model" (scale: Scale, se
 
 test "with --slow-leaks, the command agrees with the model" (scale: Scale, seed: u64)
     with scenarios {
-  depot = model.draw_drifting_depot(scale, seed)
-  rows = model.expected_rows(depot)
-  leaks = model.expected_runs(rows, 1)
-  gains = model.expected_runs(rows, -1)
+  depot = draw_drifting_depot(scale, seed)
+  rows = expected_rows(depot)
+  leaks = expected_runs(rows, 1)
+  gains = expected_runs(rows, -1)
   result = Setup.of_depot(depot).run("--slow-leaks")
   expect result.stderr == ""
   expect lines_below_headings(result)
     == period_lines(rows)
       + run_lines(rows, gains + leaks)
       + summary_lines(depot, rows, leaks, gains)
-  expect result.exit_code == Int(model.every_run(rows).any(one => one.loss > one.uncertainty))
+  expect result.exit_code == Int(every_run(rows).any(one => one.loss > one.uncertainty))
 }
 
 // These have one space between words, as do all the lines that are expected.
@@ -45,7 +46,7 @@ fn run_lines(rows: [Row], runs: [RunRow]) -> List<Text> {
     lines.push("")
   }
 
-  whole = model.run_row(rows, 0, rows.size - 1)
+  whole = run_row(rows, 0, rows.size - 1)
   lines.push(
     "In all: delivered {rows.sum(row => row.period.delivered.liters)},"
       + " sold {rows.sum(row => row.period.sold.liters)},"
@@ -82,8 +83,8 @@ fn summary_lines(
     lines.push("Slow gain in {slow_gains.size.with_noun("run")}.")
   }
 
-  deliveries = model.left_out(rows, depot.deliveries)
-  sales = model.left_out(rows, depot.sales)
+  deliveries = left_out(rows, depot.deliveries)
+  sales = left_out(rows, depot.sales)
   if deliveries + sales > 0 {
     lines.push(
       "Not counted, because they fall outside every period:"
