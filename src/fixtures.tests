@@ -44,14 +44,11 @@ pub fn upright_tank(tolerances: Tolerances) -> Tank {
   }
 }
 
-pub fn dip(depth: Depth, temperature: Temperature) -> Dip {
-  Dip { time: Moment.epoch(), depth, temperature }
+// For both of these, `at` is the time since the start of 1970.
+pub fn dip(depth: Depth, temperature: Temperature = 15, at: Duration = 0s) -> Dip {
+  Dip { time: Moment.epoch() + at, depth, temperature }
 }
 
-pub fn dip_at(hour: Int, depth: Depth, temperature: Temperature = 15) -> Dip {
-  Dip { time: Moment.epoch() + 1h * hour, depth, temperature }
-}
-
-pub fn movement(volume: Volume, temperature: Temperature) -> Movement {
-  Movement { time: Moment.epoch(), volume, temperature }
+pub fn movement(volume: Volume, temperature: Temperature = 15, at: Duration = 0s) -> Movement {
+  Movement { time: Moment.epoch() + at, volume, temperature }
 }

@@ -1,15 +1,14 @@
 import ./fixtures { dip, movement, perfect, upright_tank }
-import ./tank { Dip, Movement, Tolerances }
+import ./tank { Tolerances }
 import ./units { Depth }
 
 fn day(number: Int, closing_depth: Depth) -> Period {
-  start = Moment.epoch() + 24h * (number - 1)
   Period(
     upright_tank(Tolerances { ..perfect, dipstick: 1 }),
-    Dip { ..dip(1000, 15), time: start },
-    [movement(500, 15)],
-    [movement(200, 15)],
-    Dip { ..dip(closing_depth, 15), time: start + 24h },
+    dip(1000, at: 24h * (number - 1)),
+    [movement(500)],
+    [movement(200)],
+    dip(closing_depth, at: 24h * number),
   )
 }
 
@@ -43,12 +42,8 @@ test "a report with no leak says so" {
 }
 
 test "deliveries and sales that no period has are counted apart, each kind by itself" {
-  start = Moment.epoch()
-  dips = [Dip { ..dip(1000, 15), time: start }, Dip { ..dip(1000, 15), time: start + 24h }]
-  moved = [start, start + 1ms, start + 24h, start + 24h + 1ms].map(time => {
-    Movement { ..movement(5, 15), time }
-  })
-
+  dips = [dip(1000), dip(1000, at: 24h)]
+  moved = [0s, 1ms, 24h, 24h + 1ms].map(time => movement(5, at: time))
   report = Report(upright_tank(perfect), dips, moved[1..3], moved[1..])
   expect report.periods[0].delivered.liters == 10 and report.periods[0].sold.liters == 10
   expect render(report).ends_with("outside every period: 0 deliveries and 1 sale.\n")

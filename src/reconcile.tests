@@ -1,32 +1,27 @@
-import ./fixtures { dip_at, movement, perfect, upright_tank }
-import ./units { Volume }
-
-fn moved_at(hour: Int, volume: Volume) -> Movement {
-  Movement { ..movement(volume, 15), time: Moment.epoch() + 1h * hour }
-}
+import ./fixtures { dip, movement, perfect, upright_tank }
 
 fn idle_periods(dips: [Dip]) -> List<Period> { periods(upright_tank(perfect), dips, [], []) }
 
 test "each dip closes one period and opens the next" {
-  found = idle_periods([dip_at(0, 300), dip_at(24, 300), dip_at(48, 290)])
+  found = idle_periods([dip(300), dip(300, at: 24h), dip(290, at: 48h)])
   expect found.map(period => period.loss()) == [0, 100]
   expect found[0].to == found[1].from
 }
 
 test "a period may run from one end of the table to the other" {
-  expect idle_periods([dip_at(0, 0), dip_at(1, 3000)]).size == 1
+  expect idle_periods([dip(0), dip(3000, at: 1h)]).size == 1
 }
 
 test "movements come in any order, and one at the time of a dip is before that dip" {
-  dips = [dip_at(10, 5), dip_at(20, 5), dip_at(30, 5)]
+  dips = [dip(5, at: 10h), dip(5, at: 20h), dip(5, at: 30h)]
   movements = [
-    moved_at(31, 1),
-    moved_at(30, 2),
-    moved_at(20, 4),
-    moved_at(21, 8),
-    moved_at(10, 16),
-    moved_at(11, 32),
-    moved_at(11, 32),
+    movement(1, at: 31h),
+    movement(2, at: 30h),
+    movement(4, at: 20h),
+    movement(8, at: 21h),
+    movement(16, at: 10h),
+    movement(32, at: 11h),
+    movement(32, at: 11h),
   ]
   tank = upright_tank(perfect)
   expect periods(tank, dips, movements, []).map(period => period.delivered.liters) == [68, 10]

@@ -1,20 +1,16 @@
 import ./fixtures { dip, movement, perfect, upright_tank }
 import ./period { RoundedLiters }
 import ./reconcile
-import ./tank { Dip, Movement, Tolerances }
+import ./tank { Tolerances }
 import ./units { Millimeters, Volume }
 
 // Each day has one delivery and one sale, each good to 1%, and each dip is good to 10 liters.
 fn days(depths: [Int], delivered: Volume, sold: Volume) -> List<Period> {
-  dips = List.filled_by(depths.size, day => {
-    Dip { ..dip(Millimeters(depths[day]), 15), time: Moment.epoch() + 24h * day }
-  })
-
   reconcile.periods(
     upright_tank(Tolerances { ..perfect, dipstick: 1, delivery_meter: 1, sales_meter: 1 }),
-    dips,
-    dips.map(closing => Movement { ..movement(delivered, 15), time: closing.time }),
-    dips.map(closing => Movement { ..movement(sold, 15), time: closing.time }),
+    List.filled_by(depths.size, day => dip(Millimeters(depths[day]), at: 24h * day)),
+    List.filled_by(depths.size, day => movement(delivered, at: 24h * day)),
+    List.filled_by(depths.size, day => movement(sold, at: 24h * day)),
   )
 }
 
