@@ -144,47 +144,9 @@ test "a heading can't have a line break either" {
   expect refusal_of(() => read_movements(text)) == open_quote_on(2)
 }
 
-// What a spare column may hold, as a spreadsheet writes it, and with quotes that aren't paired on
-// one line.
-const tidy_notes: List<Text> = ["", "Ann", `""`, `"2"" hose"`, `"Ann, Bo"`]
-const stray_notes: List<Text> = [`"`, `"`, `"`, `"big`, `2"`, "\"two\r\nlines\""]
-
-// Returns a file with spare columns at drawn places, whose rows have 1 liter, 2 liters and so on.
-fn file_with_notes(seed: u64, rows: Int, headings: [Text], notes: [Text]) -> Text {
-  var rng = random.new(seed)
-  var lines: List<List<Text>> = [["time", "liters", "temperature_c"]]
-  for liters in 1..=rows { lines.push(["2027-01-05 06:00", "{liters}", "15"]) }
-  for heading in headings {
-    column = rng.below(lines[0].size + 1)
-    lines[0].insert(column, heading)
-    for edit cells in lines[1..] { cells.insert(column, notes[rng.below(notes.size)]) }
-  }
-
-  lines.map(cells => cells.join(",")).join("\n")
-}
-
-fn has_every_row(movements: [Movement], rows: Int) -> Bool {
-  movements.map(movement => movement.volume) == List.filled_by(rows, i => Volume(i + 1))
-}
-
-test "whatever the spare columns hold, every row is read or the file is refused" (seed: u64) {
-  layouts: List<List<Text>> = [["by"], [`"by`], ["by", "note"], ["by", "note", "pump"]]
-  for headings in layouts {
-    for rows in 1..=4 {
-      text = file_with_notes(seed, rows, headings, tidy_notes + stray_notes)
-      movements = read_movements(text) catch _ { continue }
-      expect has_every_row(movements, rows)
-    }
-  }
-}
-
-test "spare columns that a spreadsheet wrote are ignored" (seed: u64) {
-  text = file_with_notes(seed, 4, ["by", `"driver's, note"`, ""], tidy_notes)
-  expect has_every_row(read_movements(text), 4)
-}
-
 // A log has the columns of every kind of file. Its nth row has n mm and n liters.
-const log_header = "time,depth_mm,liters,temperature_c,by,note"
+const log_columns = "time,depth_mm,liters,temperature_c"
+const log_header = "{log_columns},by,note"
 
 fn log_cells(n: Int) -> Text { "2027-01-05 06:00,{n},{n},15" }
 
@@ -205,37 +167,92 @@ fn read_log(kind: FileKind, text: Str) -> Text {
   thousandths.map(units => "{units / 1000}").join(" ")
 }
 
-// What may follow a row's needed cells, and whether that makes it a whole row.
-table RowEnd    | text: Str              | is_whole: Bool {
-  words         | ",Ann,late"            | true
-  empty         | ",,"                   | true
-  quoted        | `,"A, B, C, D, E, F",` | true
-  doubled       | `,"""","2"" hose"`     | true
-  one_left_off  | ",Ann"                 | false
-  both_left_off | ""                     | false
-  ditto_first   | `,",late`              | false
-  ditto_last    | `,Ann,"`               | false
-  ditto_alone   | `,"`                   | false
-  two_dittos    | `,","`                 | false
-  opened        | `,"big`                | false
-  closed        | `,2",late`             | false
+// What a spare cell may hold. A row is whole if all of its spare cells are sound.
+table Spare | cell: Str?           | is_sound: Bool {
+  word      | "Ann"                | true
+  empty     | ""                   | true
+  quoted    | `""`                 | true
+  commas    | `"A, B, C, D, E, F"` | true
+  doubled   | `"2"" hose"`         | true
+  one_quote | `""""`               | true
+  left_off  | none                 | false
+  ditto     | `"`                  | false
+  opened    | `"big`               | false
+  closed    | `2"`                 | false
+  two_lines | "\"two\r\nlines\""   | false
 }
 
-test "a file is read a row to a line, or refused at the first line that isn't one" (seed: u64) {
+// A log with spare columns. Each in turn is inserted at its place, among the columns so far.
+data SpareLog { headings: List<Text>, places: List<Int>, rows: List<List<Spare>> }
+
+fn SpareLog.line(self, needed: Str, spares: [Str?]) -> Text {
+  var cells: List<Str?> = []
+  for cell in needed.split(',') { cells.push(cell) }
+  for index, spare in spares { cells.insert(@places[index], spare) }
+  cells.filter_map(cell => cell).join(",")
+}
+
+fn SpareLog.csv(self, line_end: Str) -> Text {
+  var text = @line(log_columns, @headings.map(heading => some(heading[..])))
+  for index, row in @rows {
+    text.add(line_end + @line(log_cells(index + 1), row.map(spare => spare.cell)))
+  }
+
+  text
+}
+
+// Every row has to be read, or else the first that isn't whole has to be named.
+fn SpareLog.check(self, kind: FileKind, line_end: Str) {
+  found = read_log(kind, @csv(line_end))
+  if @rows.find_where(row => row.any(spare => not spare.is_sound)) is some(index) {
+    expect found.contains(", on line {1 + (index + 1) * line_end.count("\n")}")
+  } else {
+    expect found == List.filled_by(@rows.size, index => "{index + 1}").join(" ")
+  }
+}
+
+fn draw_log(edit rng: random.Rng, headings: [Text], row_count: Int, spares: [Spare]) -> SpareLog {
+  places = List.filled_by(headings.size, index => rng.below(5 + index))
+  rows = List.filled_by(row_count, _ => headings.map(_ => spares[rng.below(spares.size)]))
+  SpareLog { headings, places, rows }
+}
+
+// It takes two ditto marks to join two rows, so they're drawn more often.
+const rich_in_dittos: List<Spare> = Spare.all[..] + List.filled(3, Spare.ditto)
+
+const line_ends: List<Text> = ["\n", "\r\n", "\n \n"]
+
+test "however two rows end, each is read from its own line, or the first that can't be is named" {
+  kind = each(FileKind.all)
+  line_end = each(line_ends)
+  ends: List<List<Spare>> = Spare.all.flat_map(by => Spare.all.map(note => [by, note]))
+  var rng = random.new(1)
+  for second in ends {
+    for third in ends {
+      rows: List<List<Spare>> = [[:word, :word], second, third, ends[rng.below(ends.size)]]
+      SpareLog { headings: ["by", "note"], places: [4, 5], rows }.check(kind, line_end)
+    }
+  }
+}
+
+test "the same holds wherever the spare columns are, and sound ones are ignored" (seed: u64) {
   var rng = random.new(seed)
-  kind = FileKind.all[rng.below(3)]
-  line_end = ["\n", "\r\n", "\n \n"][rng.below(3)]
-  for second in RowEnd.all {
-    for third in RowEnd.all {
-      ends: List<RowEnd> = [:words, second, third, RowEnd.all[rng.below(RowEnd.all.size)]]
-      var text = copy log_header
-      for index, end in ends { text.add("{line_end}{log_cells(index + 1)}{end.text}") }
-      if ends.find_where(end => not end.is_whole) is some(index) {
-        expect read_log(kind, text).contains(", on line {1 + (index + 1) * line_end.count("\n")}")
-      } else {
-        expect read_log(kind, text) == "1 2 3 4"
+  headings: List<Text> = ["by", `"driver's, note"`, ""]
+  for spares in [Spare.all.filter(spare => spare.is_sound), rich_in_dittos] {
+    for columns in 1..=3 {
+      for rows in 1..=4 {
+        log = draw_log(edit rng, headings[..columns], rows, spares)
+        log.check(:movements, line_ends[rng.below(3)])
       }
     }
+  }
+}
+
+test "a heading that opens a quote is named, whichever row would close it" (seed: u64) {
+  var rng = random.new(seed)
+  for rows in 1..=4 {
+    log = draw_log(edit rng, [`"by`], rows, rich_in_dittos)
+    expect read_log(:movements, log.csv("\n")) == open_quote_on(1)
   }
 }
 
