@@ -13,8 +13,9 @@ pub fn render(report: Report) -> Text {
 
   periods = report.periods
   title = "Liters at {report.reference.text().without_trailing_zeros()} °C"
+  body = period_grid(periods)  // This takes the most memory, so it goes before the runs.
   runs = if report.slow is some(found) { run_grid(periods, found) + in_all(periods) } else { "" }
-  "{title}\n\n{period_grid(periods)}{runs}{summary(report)}{uncounted_note(report)}"
+  "{title}\n\n{body}\n{runs}{summary(report)}{uncounted_note(report)}"
 }
 
 table Column  | heading: Str  | align: unicode.Align {
@@ -50,7 +51,7 @@ fn Row.cell(self, column: Column) -> Text {
   }
 }
 
-// Returns a table with a row for each item, and then a blank line.
+// Returns a table with a row for each item.
 fn grid<T>(columns: [Column], items: [T], row_for: fn(T) -> Row) -> Text {
   var cells: List<List<Text>> = [columns.map(column => Text(column.heading))]
   for item in items {
@@ -58,7 +59,7 @@ fn grid<T>(columns: [Column], items: [T], row_for: fn(T) -> Row) -> Text {
     cells.push(columns.map(column => row.cell(column)))
   }
 
-  unicode.format_table(cells, columns.map(column => column.align)) + "\n"
+  unicode.format_table(cells, columns.map(column => column.align))
 }
 
 const period_columns: [Column] = [
@@ -92,14 +93,14 @@ table drift_words(drift: Drift) -> Str {
   :gain => "SLOW GAIN"
 }
 
-// Returns nothing if there are no runs.
+// Returns the table and a blank line, or nothing if there are no runs.
 fn run_grid(periods: [Period], slow: SlowRuns) -> Text {
   found = slow.leaks.map(leak => (leak, Drift.leak)) + slow.gains.map(gain => (gain, Drift.gain))
   if found.is_empty() { return "" }
 
   grid(run_columns, found.sorted_by(((run, _)) => run.first), ((run, drift)) => {
     Row { total: run.total(periods), period_count: run.period_count(), verdict: drift_words(drift) }
-  })
+  }) + "\n"
 }
 
 fn in_all(periods: [Period]) -> Text {
