@@ -1,10 +1,26 @@
 # tankdip
 
-Turns a fuel tank's dips into liters at a reference temperature, compares each change in stock with
-what was delivered and sold, and flags a leak only when the instruments can't explain the loss.
+tankdip is a command for fuel depot staff who need to know whether a tank is leaking. It compares
+each change in the tank's stock with what was delivered and sold, and flags a leak only when the
+loss is more than the instruments' errors can explain.
 
-Build it with `stet build`, which writes tmp/main, and try it on the example:
+It works from two kinds of measurement, along with your deliveries and sales:
 
+- A **dip** is a reading of the fuel's depth, taken with a dipstick. You write it down with the time
+  and the fuel's temperature.
+- A **strapping table** lists how many liters the tank holds at known depths, and usually comes with
+  the tank's calibration certificate. tankdip draws a smooth curve through its entries, which turns
+  each dip into liters.
+
+Fuel shrinks as it cools, so every volume is corrected to one reference temperature, and a cold
+night doesn't look like a leak.
+
+## Running it
+
+From the project's top folder, build the command and run it on the example's four files. The other
+options say how much the fuel expands, and how far off each instrument can be.
+
+    stet build
     tmp/main --table example/table.csv --dips example/dips.csv \
       --deliveries example/deliveries.csv --sales example/sales.csv \
       --expansion 0.00084 --dipstick 2 --thermometer 0.5 --delivery-meter 0.3 --sales-meter 0.25
@@ -21,10 +37,12 @@ From              To                Opening  Delivered    Sold  Closing   Loss  
 Leak flagged in 1 of 4 periods.
 ```
 
-On the second line the temperature fell by 9 °C overnight. The dips fell by 186 liters, and no
-alarm was raised.
+Each row is a **period**, which runs from one dip to the next. Its **loss** is opening + delivered −
+sold − closing, and its **uncertainty** is the most that the instruments' errors could account for.
 
-A period runs from one dip to the next, and its loss is opening + delivered − sold − closing.
+In the second period the temperature fell by 9 °C overnight. The fuel shrank, so the dip showed 186
+liters less, but no alarm was raised. In the last, 313.4 liters went missing, and the instruments
+can explain only 102.9.
 
 | Verdict | Meaning |
 |-|-|
@@ -32,15 +50,45 @@ A period runs from one dip to the next, and its loss is opening + delivered − 
 | `LEAK` | The loss is greater than the uncertainty. Theft or an unrecorded sale looks the same. |
 | `GAIN` | The gain is greater than the uncertainty. Look for water or an unrecorded delivery. |
 
-It exits with 0 if no leak is flagged, 1 if a leak or a slow leak is, 2 if an option or a file is
-refused, and 3 if the report couldn't be written. If it's piped to a program that stops reading, it
-exits with 141. A crash gives 101, or 102 if memory ran out.
+The command exits with 0 if no leak is flagged, 1 if a leak or a [slow leak](#slow-leaks) is, 2 if
+an option or a file is refused, and 3 if the report couldn't be written. If it's piped to a program
+that stops reading, it exits with 141. A crash gives 101, or 102 if memory ran out.
+
+## Faulty records can hide a leak
+
+A verdict is only as good as your records. tankdip refuses the faults that it can recognize, but it
+can't recognize these, and each can hide a leak or raise a false alarm.
+
+- **A delivery or sale may be missing, entered twice or wrongly dated.** Two identical rows both
+  count. A row that's dated outside every period isn't counted, and exit code 0 doesn't mean that
+  every row was, so look for a "Not counted" line at the end of the report.
+- **A file may be cut short.** If what's left is valid, it's taken as complete.
+- **Temperatures have to be in Celsius.** One in Fahrenheit is usually in range, and can hide a
+  leak.
+- **Numbers take a decimal point and no commas.** Write `1000` and `1980.5`, not `1,000` or
+  `1980,5`, since such a slip isn't always caught. Under `time,liters,temperature_c,note`, the row
+  `2027-01-04 10:00,1,000,15` is valid, and is read as 1 liter at 0 °C with the note "15". If you
+  give every row all its cells, even empty ones, the extra comma refuses the file.
+- **A row can still be lost inside a line that's valid as one row.** That happens if ditto marks
+  (`"`) stand on both sides of a lone CR, or if two short rows are joined and have just the first
+  line's number of cells. Give every row all its cells, and end lines in LF or CR LF.
+- **Every file has to use the same clock.** Use one that isn't put back for the winter, or a sale in
+  the repeated hour can land on the wrong side of a dip.
+- **Dips from before and after a delivery or a sale need different times.** Dips at one time are
+  taken as [repeats](#repeated-dips) of one reading.
+- **The same rows may be given as both deliveries and sales,** and then they cancel out. One file is
+  refused as both, but that goes by the two names as you wrote them. A copy or another path to the
+  same file, such as `./sales.csv` beside `sales.csv`, isn't recognized.
+- **A `LEAK` or `GAIN` period splits the search for slow leaks, and can hide one,** since the
+  stretches on each side may be too short to show it. One unrecorded delivery is enough, and the
+  exit code may then be 0. So put your records right, and run the command again.
 
 ## Options
 
 All but `--reference`, `--table-tolerance` and `--slow-leaks` are required. None that takes a value
-can be given twice, so put all your sales in one file. Give each tolerance as the most that a
-reading can be off by, either way, including what's lost by reading to the nearest mark.
+can be given twice, so put all your sales in one file. Four of them name the [files](#files), and
+the rest are below. A **tolerance** is the most that a reading can be off by, either way, including
+what's lost by reading to the nearest mark.
 
 | Option | Meaning | Range |
 |-|-|-|
@@ -73,8 +121,8 @@ to the uncertainty, and a leak has to be that much larger to be flagged.
 
 ## Files
 
-Each is CSV in UTF-8, and its first line names its columns. They can come in any order, and other
-columns are ignored. example/ has one of each.
+Each file is CSV in UTF-8, and its first line names its columns. They can come in any order, and
+other columns are ignored. The folder example/ has one file of each kind.
 
 | Option | Columns | Rows |
 |-|-|-|
@@ -92,24 +140,17 @@ columns are ignored. example/ has one of each.
   joined to that line, as happens if you append to a file with no line end. Put each row on its own
   line, or rename the column. A spare column may be named by a number or a date alone, and the last
   line needs no line end.
-- **Numbers take a decimal point and no commas:** write `1000` and `1980.5`, not `1,000` or
-  `1980,5`. Such a slip isn't always caught, and can hide a leak or raise a false alarm. Under
-  `time,liters,temperature_c,note`, the row `2027-01-04 10:00,1,000,15` is valid, and is read as
-  1 liter at 0 °C with the note "15". Give every row all its cells, even empty ones, and the extra
-  comma refuses the file.
 - A time is written `2027-01-05 06:30`, with seconds or a `T` if you like, and no zone. It's kept to
-  the millisecond, and any finer digits are dropped. Use the same clock in every file, and one that
-  isn't put back for the winter, or a sale in the repeated hour can land on the wrong side of a dip.
+  the millisecond, and any finer digits are dropped.
 - A delivery or sale at the very time of a dip counts as before that dip. Any that fall outside
   every period aren't counted, and the report says how many there were.
 - Give the liters that the meter read, and the fuel's temperature there. If the meter corrects its
   own readings, give the temperature that it corrects them to, even if `--reference` is another.
-- One file is refused as both `--deliveries` and `--sales`, unless it has no rows. That goes by the
-  two names as you wrote them, so a copy or another path to the same file, such as `./sales.csv`
-  beside `sales.csv`, isn't recognized. Its rows would cancel out, and could raise or hide an alarm.
+- One file is refused as both `--deliveries` and `--sales`, unless it has no rows.
 - Depths go up to 100,000 mm and volumes to a billion liters, with up to three decimal places.
   Temperatures go from −100 to 200 °C, with up to two.
 - One faulty row, such as a dip outside the table, stops the report, and its line is named.
+  [Some faults can't be recognized.](#faulty-records-can-hide-a-leak)
 
 ### Repeated dips
 
@@ -134,7 +175,6 @@ time is written: `2027-01-04T06:00:00` is the same time.
   in temperature, they can't both be right. The file is refused, with a message that they disagree,
   and it names the first line that disagrees with an earlier one. Exactly twice is accepted.
 - Every reading has to be within the table's depths, even if the mean would be.
-- Dips from before and after a delivery or a sale aren't repeats, so give them different times.
 
 ## How it's worked out
 
@@ -163,7 +203,7 @@ by 46 liters, which is enough for a false alarm.
 ## Slow leaks
 
 A leak that's smaller than a period's uncertainty can go unflagged day after day. `--slow-leaks`
-searches for one:
+searches for one, and adds what it finds below the table of periods, which it doesn't change:
 
     tmp/main --table example/table.csv --dips example/slow/dips.csv \
       --deliveries example/slow/deliveries.csv --sales example/slow/sales.csv \
@@ -186,15 +226,14 @@ In all: delivered 12055.4, sold 10934.4, loss 198.2, uncertainty 165.9.
 Slow leak flagged in 1 run.
 ```
 
-A run is one or more consecutive periods. Its delivered, sold and loss are the sums of their printed
-figures. Its uncertainty is the sum of those of its first dip, its last dip, and each period's
-delivered and sold, as rounded in step 4. The dips in between cancel, so they add nothing.
+A **run** is one or more consecutive periods. Its delivered, sold and loss are the sums of their
+printed figures. Its uncertainty is the sum of those of its first dip, its last dip, and each
+period's delivered and sold, as rounded in [step 4](#how-its-worked-out). The dips in between
+cancel, so they add nothing.
 
 - Only runs whose periods are all `ok` are searched, so that a theft that's flagged as a `LEAK`
-  can't also pass for a slow leak.
-- **A `LEAK` or `GAIN` period splits the search, and can hide a slow leak,** since the runs on each
-  side may be too short to show it. One unrecorded delivery is enough, and the exit code may then
-  be 0. So put your records right, and run it again.
+  can't also pass for a slow leak. That lets [a faulty record](#faulty-records-can-hide-a-leak)
+  split the search.
 - A run's excess is its loss less its uncertainty. If any is above zero, the run with the greatest
   is a `SLOW LEAK`, and a tie goes to the fewest periods. That's repeated among the runs that share
   no period with one already found.
@@ -216,13 +255,13 @@ These rules are proved for all inputs in the ranges above, within
 
 ### Proved
 
-The files:
+#### The files
 
 - A file that's accepted gives exactly as many rows as it has lines after the first, not counting
   blank ones, and no quoted cell runs on to another line. Which lines can be read, and what's
   read from them, is only tested.
 
-The table and the dips:
+#### The table and the dips
 
 - The curve passes through every table entry, so a dip at an entry's depth and the reference
   temperature gives exactly that entry's volume, which the report rounds to the nearest 0.1 liter.
@@ -236,10 +275,10 @@ The table and the dips:
   Their order changes neither the mean nor whether the file is accepted. If no two dips share a
   time, they're used just as they were written.
 
-Each period:
+#### Each period
 
-- It counts just the deliveries and sales after its opening dip, up to its closing dip. Each one is
-  either in exactly one period or in the report's "Not counted" line, and never both.
+- A period counts just the deliveries and sales after its opening dip, up to its closing dip. Each
+  one is either in exactly one period or in the report's "Not counted" line, and never both.
 - Each reading's uncertainty is exactly what steps 1 and 2 give. A table and instruments that are
   within tolerance really can be off by that much (for a meter, to within 2 ml). A mean has the
   uncertainty of one dip, however close together or far apart its readings are.
@@ -249,14 +288,17 @@ Each period:
 - Raising the table's tolerance changes none of the period's liters, nor its loss. Its uncertainty
   can only grow, and its verdict either stays or becomes `ok`.
 
-Slow leaks and gains:
+#### Slow leaks and gains
 
-- With `--slow-leaks`, they're exactly the runs that the rules under [Slow leaks](#slow-leaks) pick.
-  No period is in two slow leaks, or in two slow gains. Without it, there are none.
+- With `--slow-leaks`, the runs that are reported are exactly those that the rules under
+  [Slow leaks](#slow-leaks) pick. No period is in two slow leaks, or in two slow gains. Without that
+  option, no run is reported.
 - A run's loss, uncertainty and loss per day follow those rules too.
 
-What the tank really lost, provided that the curve is within `--table-tolerance` of the tank's true
-volume, and every reading is within its own tolerance:
+#### What the tank really lost
+
+These rules suppose that the curve is within `--table-tolerance` of the tank's true volume, and that
+every reading is within its own tolerance.
 
 - A period's true loss is within the uncertainty of the reported loss. So whatever the temperatures,
   a tank that lost nothing never gets `LEAK`, and one that gained nothing never gets `GAIN`.
@@ -268,7 +310,7 @@ volume, and every reading is within its own tolerance:
 - All of that holds for repeated dips too. Readings of the same true depth and temperature are never
   said to disagree, and their mean is within the tolerances.
 
-The command:
+#### The command
 
 - A report is made only if all four files were accepted, and each is used for what its option says.
   None is made from a file with rows that's given by the same name as both deliveries and sales.
@@ -282,37 +324,37 @@ The command:
 
 ### Where the proofs stop
 
-- They take your files as complete and right. A delivery or sale that's missing, entered twice or
-  dated in the wrong period can raise a false alarm or hide a leak, and so can a file that's cut
-  short. Exit code 0 doesn't mean that every row was counted, so look for a "Not counted" line.
+- The proofs take your files as complete and right, so they don't protect you from
+  [faulty records](#faulty-records-can-hide-a-leak).
 - Nothing checks your tolerances. The table's is 0 by default, which takes the curve as exact, so
   [choose one](#choosing-the-tables-tolerance) before you rely on what's said of the true loss.
 - What's said of the true loss also supposes that the correction describes your fuel. If the true
   level is past an end of the table, its volume has to be within the table's tolerance of that
   end's. True values are taken to be whole micrometers, milliliters and hundredths of a degree.
 - Apart from counting the rows, the proofs start from the numbers as they were read, and end at the
-  figures and verdict of each period and run. So a row that can't be read, or has a number out of
-  range, is named ahead of any other faulty dip, even one above it. Of the report's text, only the
-  "Not counted" line is proved.
-- They say nothing if the program crashes. Totals are checked for overflow as it runs, and it would
-  take over a hundred million rows of the largest size to stop it that way.
+  figures and verdict of each period and run. Of the report's text, only the "Not counted" line is
+  proved.
+- The proofs say nothing if the program crashes. Totals are checked for overflow as it runs, and it
+  would take over a hundred million rows of the largest size to stop it that way.
 
 ### Only tested
 
-- The curve is within a milliliter of Steffen's, on drawn tables of every size. On a cylinder's
+- The curve is within a milliliter of Steffen's, on random tables of every size. On a cylinder's
   table, it has no corners.
-- Reading the files and options, and laying out the report, including the words for its verdicts.
-  The whole command is run on drawn files, and each figure, each verdict and the exit code have to
-  match a separate model exactly. Another test finds the milliliter at which that model's verdict
-  changes, and checks both sides of it.
-- Laying out the table of runs and the "In all" line, and that line's delivered and sold. The whole
-  command is compared with a model that tries every run, on drawn tanks that drift.
-- Which line of the file a refused dip is on, the message's words, and that differently written
-  times are the same. Drawn files of repeated dips have to give the same report as a model's means.
+- The files and options are read rightly, and the report is laid out rightly, with the right words
+  for its verdicts. The whole command is run on random files, and each figure, each verdict and the
+  exit code have to match a separate model exactly. Another test finds the milliliter at which that
+  model's verdict changes, and checks both sides of it.
+- The table of runs and the "In all" line are laid out rightly, and that line's delivered and sold
+  are right. The whole command is compared with a model that tries every run, on random tanks that
+  drift.
+- A refused dip is named by its own line of the file, in the right words, and a time is the same
+  however it's written. Random files of repeated dips have to give the same report as a model's
+  means.
 - A file with no rows is accepted as both deliveries and sales.
-- With short rows and stray quotes in its other columns, each line of a file gives its own row, or
-  the first that can't is named.
-- A first line that holds a date and time is refused. So are drawn files of whole rows that have
+- With short rows, and stray quotes in its other columns wherever they stand, each line of a file
+  gives its own row, or the first that can't is named.
+- A first line that holds a date and time is refused. So are random files of whole rows that have
   lost some of their line ends.
 - A million sales over 3,000 periods give the right losses. They take under a second.
 - A million dips at just two times give their means' report. They take under a second.
