@@ -85,10 +85,10 @@ can't recognize these, and each can hide a leak or raise a false alarm.
 
 ## Options
 
-All but `--reference`, `--table-tolerance` and `--slow-leaks` are required. None that takes a value
-can be given twice, so put all your sales in one file. Four of them name the [files](#files), and
-the rest are below. A **tolerance** is the most that a reading can be off by, either way, including
-what's lost by reading to the nearest mark.
+Four options name the [files](#files), and the rest are below. All but `--reference`,
+`--table-tolerance` and `--slow-leaks` are required. None that takes a value can be given twice, so
+put all your sales in one file. A **tolerance** is the most that a reading can be off by, either
+way, including what's lost by reading to the nearest mark.
 
 | Option | Meaning | Range |
 |-|-|-|
